@@ -1,0 +1,35 @@
+// The model's shape: a hollow box with four walls. Every length is in whole millimeters.
+
+// No tunnel takes a model of over 10 m, so a larger number is a typing mistake.
+pub const max_length = 10_000
+
+pub type Length = Int where 1 <= it <= max_length
+pub type Offset = Int where 0 <= it <= max_length
+
+// The faces are in the order that they unfold, from left to right as seen from outside.
+pub table Face | title: Str | next: Face | previous: Face {
+  south        | "South"    | :east      | :west
+  east         | "East"     | :north     | :south
+  north        | "North"    | :west      | :east
+  west         | "West"     | :south     | :north
+}
+
+// A point on a face, measured from its bottom left corner as seen from outside.
+pub data Spot { face: Face, across: Offset, up: Offset }
+
+pub data Tower {
+  width: Length = 100,  // of the south and north faces
+  depth: Length = 70,   // of the east and west faces
+  height: Length = 400,
+  wall: Length = 3,       // its thickness
+  clearance: Length = 2,  // from a hole's center to a rib or another wall
+}
+  where 2 * (wall + clearance) <= min(min(width, depth), height),
+    "the walls leave no room for a tap"
+
+pub fn Tower.face_width(self, face: Face) -> Length {
+  match face {
+    :south | :north => @width
+    :east | :west => @depth
+  }
+}

@@ -1,0 +1,56 @@
+// What the screen shows, and what each key does.
+import extra/term_ui as ui
+import extra/tui { Key, Style }
+import ./app { App }
+import ./drawing
+
+const rows_per_page = 10
+
+data Direction { arrow: Key, letter: Char, capital: Char, across: Int, up: Int }
+
+const directions = [
+  Direction { arrow: :left, letter: 'h', capital: 'H', across: -1, up: 0 },
+  Direction { arrow: :down, letter: 'j', capital: 'J', across: 0, up: -1 },
+  Direction { arrow: :up, letter: 'k', capital: 'K', across: 0, up: 1 },
+  Direction { arrow: :right, letter: 'l', capital: 'L', across: 1, up: 0 },
+]
+
+// This runs several times for each key, so the state changes only inside a handler.
+pub fn show(edit state: App) {
+  ui.label(heading(state), style: Style { bold: true })
+  ui.canvas((edit frame) => drawing.draw(edit frame, state))
+  ui.label(cursor_line(state))
+  ui.key_help()
+
+  cursor_keys(edit state)
+  if ui.is_pressed(:char('q'), help: "quit") { ui.quit() }
+}
+
+fn heading(state: App) -> Text {
+  tower = state.tower
+  "{tower.width} × {tower.depth} × {tower.height} mm"
+}
+
+fn cursor_line(state: App) -> Text {
+  cursor = state.cursor
+  "{cursor.face.title}, {cursor.across} across, {cursor.up} up · a column is {state.sheet().scale} mm"
+}
+
+fn cursor_keys(edit state: App) {
+  for way in directions {
+    if ui.is_pressed(way.arrow) or ui.is_pressed(:char(way.letter)) {
+      if way.up == 0 { state.step_sideways(way.across) } else { state.step_up(way.up) }
+    }
+
+    if ui.is_pressed(way.arrow, mods: :shift) or ui.is_pressed(:char(way.capital)) {
+      state.nudge(way.across, way.up)
+    }
+  }
+
+  if ui.is_pressed(:page_up) { state.step_up(rows_per_page) }
+  if ui.is_pressed(:page_down) { state.step_up(-rows_per_page) }
+  if ui.is_pressed(:tab) { state.turn_to(state.cursor.face.next) }
+  if ui.is_pressed(:tab, mods: :shift) { state.turn_to(state.cursor.face.previous) }
+  if ui.is_pressed(:char('+')) or ui.is_pressed(:char('=')) { state.zoom_out(-1) }
+  if ui.is_pressed(:char('-')) { state.zoom_out(1) }
+}

@@ -1,0 +1,49 @@
+// A Session runs the view with no terminal.
+import ./tower { Spot, Tower }
+
+// The editor, and the terminal that it's on.
+type Desk { state: App, session: ui.Session, screen: Text = "" }
+
+fn Desk.new(tower: Tower = Tower {}, size: (Int, Int) = (80, 24)) -> Desk {
+  var desk = Desk { state: App.new(tower), session: ui.Session.new(size) }
+  desk.press("")
+  desk
+}
+
+fn Desk.press(edit self, keys: Str) {
+  @session.send_keys(keys)
+  frame = @session.render((edit provider) => with ui.View = edit provider { show(edit @state) })
+  @screen = frame.text()
+}
+
+fn after(keys: Str) -> Desk {
+  var desk = Desk.new()
+  desk.press(keys)
+  desk
+}
+
+test "the four faces are unfolded side by side" {
+  lines = after("--").screen.lines().map(line => "{line.trim_end()}")
+  expect lines[1..4]
+    == ["        S    E   N    W", "  400 ┌────┬───┬────┬───┐", "      │    │   │    │   │"]
+  expect lines[11..13] == ["      │+   │   │    │   │", "    0 └────┴───┴────┴───┘"]
+}
+
+test "the cursor moves by a character, a millimeter, a page or a face" {
+  expect after("llkk\x1b[D").state.cursor == Spot { face: :south, across: 10, up: 30 }
+  expect after("LL\x1b[1;2B").state.cursor == Spot { face: :south, across: 7, up: 9 }
+  expect after("\x1b[5~\t").state.cursor == Spot { face: :east, across: 5, up: 110 }
+  expect after("jj\x1b[Z").state.cursor == Spot { face: :west, across: 5, up: 10 }
+}
+
+test "the sheet scrolls to follow the cursor" {
+  expect not after("").screen.contains("┌") and after("").screen.contains("└")
+  expect after("k".repeat(50)).screen.contains("  400 ┌")
+  expect after("++h").screen.contains("South, 4 across")
+}
+
+test "any tower can be drawn on any screen" (tower: Tower, columns: u8, rows: u8, zoom: u8) {
+  var desk = Desk.new(tower, (Int(columns), Int(rows) / 4))
+  desk.state.zoom = zoom % 10
+  desk.press("hk")
+}
