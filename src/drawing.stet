@@ -46,10 +46,17 @@ pub fn draw(edit frame: Frame, state: App) {
     draw_name(edit frame, window, face, face == state.cursor.face)
   }
 
-  window.put(edit frame, window.sheet.place_of(state.cursor), "+", Style {
-    reverse: true,
-    bold: true,
-  })
+  draw_taps(edit frame, window, state)
+}
+
+// The cursor is a cross, or else lights up the tap that it's on.
+fn draw_taps(edit frame: Frame, window: Window, state: App) {
+  cursor = window.sheet.place_of(state.cursor)
+  window.put(edit frame, cursor, "+", Style { reverse: true, bold: true })
+  for tap in state.layout.taps {
+    place = window.sheet.place_of(tap.spot)
+    window.put(edit frame, place, "●", Style { reverse: place == cursor })
+  }
 }
 
 fn draw_heights(edit frame: Frame, window: Window) {

@@ -33,3 +33,14 @@ pub fn Tower.face_width(self, face: Face) -> Length {
     :east | :west => @depth
   }
 }
+
+// Returns whether a hole here would clear the two neighboring walls, the roof and the base.
+pub fn Tower.has_room_at(self, spot: Spot) -> Bool {
+  // A hole that has room comes out inside the model, and not in the end of another wall.
+  claim if result {
+    @wall < spot.across < @face_width(spot.face) - @wall and @wall < spot.up < @height - @wall
+  }
+
+  margin = @wall + @clearance
+  margin <= spot.across <= @face_width(spot.face) - margin and margin <= spot.up <= @height - margin
+}

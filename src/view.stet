@@ -20,20 +20,42 @@ pub fn show(edit state: App) {
   ui.label(heading(state), style: Style { bold: true })
   ui.canvas((edit frame) => drawing.draw(edit frame, state))
   ui.label(cursor_line(state))
-  ui.key_help()
+  ui.label(tap_line(state))
+  notice_line(state)
+
+  // This sees each key before its handler does.
+  ui.intercept_keys(_ => {
+    state.notice = none
+    false
+  })
 
   cursor_keys(edit state)
+  if ui.is_pressed(:char('t'), help: "tap") or ui.is_pressed(:char(' ')) { state.place_tap() }
+  if ui.is_pressed(:char('x'), help: "remove") or ui.is_pressed(:delete) { state.remove_tap() }
   if ui.is_pressed(:char('q'), help: "quit") { ui.quit() }
 }
 
 fn heading(state: App) -> Text {
-  tower = state.tower
-  "{tower.width} × {tower.depth} × {tower.height} mm"
+  tower = state.layout.tower
+  "{tower.width} × {tower.depth} × {tower.height} mm · {state.layout.taps.size.with_noun("tap", "taps")}"
 }
 
 fn cursor_line(state: App) -> Text {
   cursor = state.cursor
   "{cursor.face.title}, {cursor.across} across, {cursor.up} up · a column is {state.sheet().scale} mm"
+}
+
+fn tap_line(state: App) -> Text {
+  tap = state.selected() else return "This face has no taps."
+  "Tap {tap.channel} at {tap.spot.across}, {tap.spot.up}"
+}
+
+fn notice_line(state: App) {
+  match state.notice {
+    none => ui.key_help()
+    some(:done(text)) => ui.label(text, style: Style { color: :green })
+    some(:problem(text)) => ui.label(text, style: Style { color: :red, bold: true })
+  }
 }
 
 fn cursor_keys(edit state: App) {

@@ -1,11 +1,12 @@
 // A Session runs the view with no terminal.
+import ./layout { Layout }
 import ./tower { Spot, Tower }
 
 // The editor, and the terminal that it's on.
 type Desk { state: App, session: ui.Session, screen: Text = "" }
 
 fn Desk.new(tower: Tower = Tower {}, size: (Int, Int) = (80, 24)) -> Desk {
-  var desk = Desk { state: App.new(tower), session: ui.Session.new(size) }
+  var desk = Desk { state: App.new(Layout.new(tower)), session: ui.Session.new(size) }
   desk.press("")
   desk
 }
@@ -46,4 +47,20 @@ test "any tower can be drawn on any screen" (tower: Tower, columns: u8, rows: u8
   var desk = Desk.new(tower, (Int(columns), Int(rows) / 4))
   desk.state.zoom = zoom % 10
   desk.press("hk")
+}
+
+test "t places a tap, and x removes the nearest one on the face" {
+  var desk = after("tllt")
+  expect desk.screen.contains("│● ● ") and desk.screen.contains("Placed tap 2.")
+  desk.press("llx")
+  expect desk.screen.contains("│●   + ") and desk.screen.contains("Tap 1 at 5, 10")
+  desk.press("\tx")
+  expect desk.screen.contains("There's no tap on this face.") and desk.state.layout.taps.size == 1
+}
+
+test "a refusal is explained until the next key" {
+  var desk = after("Ht")
+  expect desk.screen.contains("too near the edge") and desk.state.layout.taps.is_empty()
+  desk.press("l")
+  expect not desk.screen.contains("too near the edge") and desk.screen.contains("quit")
 }

@@ -1,0 +1,89 @@
+// The taps on one tower. Every change goes through this module, which refuses a tap that can't be
+// drilled or measured.
+import ./tower { Face, Spot, Tower }
+
+// A tap is known by its measuring channel.
+pub type Channel = Int where it >= 1
+
+pub data Tap { spot: Spot, channel: Channel }
+
+// The taps are kept in reading order: face by face, from the top down, and from left to right.
+pub type Layout { pub readonly tower: Tower, pub readonly taps: List<Tap> }
+  // Every tap has its own channel, and its own hole.
+  claim every i in 0..@taps.size {
+    every j in 0..@taps.size {
+      i == j or (@taps[i].channel != @taps[j].channel and @taps[i].spot != @taps[j].spot)
+    }
+  }
+  // No hole runs into a neighboring wall, the roof or the base.
+  claim every tap in @taps { @tower.has_room_at(tap.spot) }
+
+pub type Refusal = near_edge | spot_taken(Channel) | channel_taken(Channel)
+
+pub fn Refusal.message(self) -> Text {
+  match self {
+    :near_edge => "that's too near the edge of the face"
+    :spot_taken(channel) => "tap {channel} is already there"
+    :channel_taken(channel) => "channel {channel} is in use"
+  }
+}
+
+pub fn Layout.new(tower: Tower) -> Layout { Layout { tower, taps: [] } }
+
+// Says why no new hole can be drilled at this spot, or returns none if one can.
+pub fn Layout.obstacle_at(self, spot: Spot) -> Refusal? {
+  claim (result is none) == (@tower.has_room_at(spot) and every tap in @taps { tap.spot != spot })
+
+  if not @tower.has_room_at(spot) { return :near_edge }
+  if @taps.first_where(tap => tap.spot == spot) is some(tap) { return :spot_taken(tap.channel) }
+  none
+}
+
+pub fn Layout.add(edit self, tap: Tap) {
+  claim succeeds
+    == ((old self).obstacle_at(tap.spot) is none
+      and every other in old @taps { other.channel != tap.channel })
+  claim if fails { self == old self }
+  claim if succeeds { @taps.size == old @taps.size + 1 and @taps.has(tap) }
+  claim every other in old @taps { @taps.has(other) }
+
+  if @obstacle_at(tap.spot) is some(refusal) { fail refusal }
+  if @taps.any(other => other.channel == tap.channel) { fail Refusal.channel_taken(tap.channel) }
+
+  at = @taps.partition_point(other => reading_order(other.spot) < reading_order(tap.spot))
+  @taps.insert(at, tap)
+}
+
+fn reading_order(spot: Spot) -> (Int, Int, Int) { (Int(spot.face), -spot.up, spot.across) }
+
+// Adds a tap on the lowest channel that's free, and returns that channel.
+pub fn Layout.place(edit self, spot: Spot) -> Channel {
+  claim succeeds == ((old self).obstacle_at(spot) is none)
+  claim if succeeds { @taps.has(Tap { spot, channel: result }) }
+
+  channel = @free_channel()
+  @add(Tap { spot, channel })
+  channel
+}
+
+fn Layout.free_channel(self) -> Channel {
+  claim every tap in @taps { tap.channel != result }
+
+  used = Set.of(@taps.map(tap => tap.channel))
+  var channel: Channel = 1
+  while used.has(channel) { channel += 1 }
+  channel
+}
+
+// The other taps keep their channels, since their tubes may already be labeled.
+pub fn Layout.remove(edit self, channel: Channel) {
+  if @taps.find_where(tap => tap.channel == channel) is some(at) { @taps.remove(at) }
+}
+
+pub fn Layout.taps_on(self, face: Face) -> List<Tap> { @taps.filter(tap => tap.spot.face == face) }
+
+// Returns the tap on this spot's face that's closest to it.
+pub fn Layout.tap_near(self, spot: Spot) -> Tap? {
+  @taps_on(spot.face)
+    .min_by(tap => (tap.spot.across - spot.across).pow(2) + (tap.spot.up - spot.up).pow(2))
+}
