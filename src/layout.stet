@@ -1,14 +1,27 @@
 // The taps on one tower. Every change goes through this module, which refuses a tap that can't be
 // drilled or measured.
-import ./tower { Face, Spot, Tower }
+import ./tower { Face, Offset, Spot, Tower }
 
 // A tap is known by its measuring channel.
 pub type Channel = Int where it >= 1
 
 pub data Tap { spot: Spot, channel: Channel }
 
+pub type Area = Int where it >= 1  // in square millimeters
+
+// What a good layout keeps to. A tap that breaks one of these is flagged, and not refused.
+pub data Limits {
+  max_area: Area = 1200,
+  max_corner_area: Area = 600,
+  corner_zone: Offset = 10,  // the width of the strip along each vertical edge
+} where max_corner_area <= max_area, "the corner limit can't be above the usual one"
+
 // The taps are kept in reading order: face by face, from the top down, and from left to right.
-pub type Layout { pub readonly tower: Tower, pub readonly taps: List<Tap> }
+pub type Layout {
+  pub readonly tower: Tower,
+  pub readonly limits: Limits,
+  pub readonly taps: List<Tap>,
+}
   // Every tap has its own channel, and its own hole.
   claim every i in 0..@taps.size {
     every j in 0..@taps.size {
@@ -28,7 +41,9 @@ pub fn Refusal.message(self) -> Text {
   }
 }
 
-pub fn Layout.new(tower: Tower) -> Layout { Layout { tower, taps: [] } }
+pub fn Layout.new(tower: Tower = Tower {}, limits: Limits = Limits {}) -> Layout {
+  Layout { tower, limits, taps: [] }
+}
 
 // Says why no new hole can be drilled at this spot, or returns none if one can.
 pub fn Layout.obstacle_at(self, spot: Spot) -> Refusal? {

@@ -8,7 +8,6 @@ import terminal
 import extra/term_ui as ui
 import ./app { App }
 import ./layout { Layout }
-import ./tower { Tower }
 import ./view
 
 // Lays out pressure taps on a model tower.
@@ -34,7 +33,7 @@ fn run_on_screen(edit app: App) -> ui.Ending {
 
 fn main() -> u8 {
   _ = cli.read<Options>("taplayout") catch e { return cli.report(e) }
-  var app = App.new(Layout.new(Tower {}))
+  var app = App.new(Layout.new())
   ending = run_on_screen(edit app) catch e {
     return io.report(1, "taplayout: can't use the terminal: {e}")
   }

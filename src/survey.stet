@@ -1,0 +1,82 @@
+// What a layout comes to: the patch of wall that each tap stands for, and what's wrong with it.
+import ./cells
+import ./layout { Layout, Tap }
+import ./tower { Face, Offset }
+
+// Areas are in square millimeters.
+pub data Patch { tap: Tap, area: Int, is_near_corner: Bool, max_area: Int }
+
+pub fn Patch.is_too_large(self) -> Bool { @area > @max_area }
+
+// Returns a patch for each of a face's taps. No other face's taps come into it, so no patch wraps
+// around a corner.
+fn patches_of(layout: Layout, face: Face) -> List<Patch> {
+  spec taps_here = layout.taps.filter(tap => tap.spot.face == face)
+  spec wide = layout.tower.face_width(face)
+  spec high = layout.tower.height
+  spec strip = min(layout.limits.corner_zone, wide)
+  claim result.size == taps_here.size
+  claim every i, patch in result {
+    patch.tap == taps_here[i] and patch.area == cells.owned(taps_here, i, 0, wide, high)
+  }
+
+  // The patches on a tapped face add up exactly to its area.
+  claim if not taps_here.is_empty() { result.sum(patch => patch.area) == wide * high }
+
+  // A patch is near a corner if it has a cell in the strip along either edge of its face.
+  claim every i, patch in result {
+    patch.is_near_corner
+      == (cells.owned(taps_here, i, 0, strip, high) > 0
+        or cells.owned(taps_here, i, wide - strip, wide, high) > 0)
+  }
+
+  // No patch gets by that's over the usual limit, or that's near a corner and over that limit.
+  claim every patch in result {
+    patch.is_too_large()
+      == (patch.area > layout.limits.max_area
+        or (patch.is_near_corner and patch.area > layout.limits.max_corner_area))
+  }
+
+  taps = layout.taps_on(face)
+  if taps.is_empty() { return [] }
+
+  (width, height) = (layout.tower.face_width(face), layout.tower.height)
+  zone: Offset = min(layout.limits.corner_zone, width)
+  areas = cells.count(taps, 0, width, height)
+  on_left = cells.count(taps, 0, zone, height)
+  on_right = cells.count(taps, width - zone, width, height)
+  var patches = List<Patch>()
+  for i, tap in taps {
+    is_near_corner = on_left[i] > 0 or on_right[i] > 0
+    max_area = if is_near_corner { layout.limits.max_corner_area } else { layout.limits.max_area }
+    patches.push(Patch { tap, area: areas[i], is_near_corner, max_area })
+  }
+
+  patches
+}
+
+// A layout with its patches, which are worked out once for each edit and not for each frame.
+pub type Survey { pub readonly layout: Layout, faces: List<List<Patch>> }
+  claim @faces.size == 4
+  claim every face in Face.all { @faces[Int(face)] == patches_of(@layout, face) }
+
+pub fn Survey.new(take layout: Layout) -> Survey {
+  claim result.layout == layout
+
+  faces = Face.all.map(face => patches_of(layout, face))
+  Survey { layout, faces }
+}
+
+pub fn Survey.patches_on(self, face: Face) -> [Patch] {
+  claim result == patches_of(@layout, face)
+
+  @faces[Int(face)]
+}
+
+// Returns every patch, in the order of the layout's taps.
+pub fn Survey.patches(self) -> List<Patch> { Face.all.flat_map(face => copy @patches_on(face)) }
+
+pub fn Survey.patch_of(self, tap: Tap) -> Patch {
+  @patches_on(tap.spot.face).first_where(patch => patch.tap == tap)
+    else panic("every tap has a patch")
+}
