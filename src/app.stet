@@ -1,6 +1,7 @@
 // The state of the editor, and what the technician can do to it. There are no ports here.
 import ./layout { Layout, Refusal, Tap }
 import ./sheet { Sheet }
+import ./survey { Survey }
 import ./tower { Face, Spot }
 
 // The columns that an 80-column terminal has for the faces.
@@ -9,7 +10,7 @@ const usual_columns = 74
 // What came of the last key, to show until the next one.
 pub type Notice = done(Text) | problem(Text)
 
-pub data App { layout: Layout, cursor: Spot, zoom: Size, notice: Notice? = none }
+pub data App { survey: Survey, cursor: Spot, zoom: Size, notice: Notice? = none }
 
 pub fn App.new(take layout: Layout) -> App {
   tower = layout.tower
@@ -21,17 +22,19 @@ pub fn App.new(take layout: Layout) -> App {
     up: start.up().offset_of(1),
   }
 
-  App { layout, cursor, zoom }
+  App { survey: Survey(layout), cursor, zoom }
 }
 
-pub fn App.sheet(self) -> Sheet { Sheet { tower: @layout.tower, scale: sheet.scales[@zoom] } }
+pub fn App.sheet(self) -> Sheet {
+  Sheet { tower: @survey.layout.tower, scale: sheet.scales[@zoom] }
+}
 
 // Moves the cursor to a point, or as near to it as the face's edges allow.
 pub fn App.go_near(edit self, face: Face, across: Int, up: Int) {
   @cursor = Spot {
     face,
-    across: across.clamp(1, @layout.tower.face_width(face) - 1),
-    up: up.clamp(1, @layout.tower.height - 1),
+    across: across.clamp(1, @survey.layout.tower.face_width(face) - 1),
+    up: up.clamp(1, @survey.layout.tower.height - 1),
   }
 }
 
@@ -53,18 +56,18 @@ pub fn App.zoom_out(edit self, steps: Int) {
 }
 
 // The tap that the keys act on.
-pub fn App.selected(self) -> Tap? { @layout.tap_near(@cursor) }
+pub fn App.selected(self) -> Tap? { @survey.layout.tap_near(@cursor) }
 
 // Every edit of the layout goes through here. `change` edits a draft and says what it did, and the
 // draft is dropped if it's refused.
 fn App.apply(edit self, change: fn(edit Layout) -> Text fails Refusal) {
-  var draft = copy @layout
+  var draft = copy @survey.layout
   report = change(edit draft) catch refusal {
     @notice = :problem("Can't do that: {refusal.message()}.")
     return
   }
 
-  @layout = draft
+  @survey = Survey(draft)
   @notice = :done(report)
 }
 

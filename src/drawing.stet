@@ -1,7 +1,10 @@
 // Draws the unfolded faces, with their names above and a scale of heights to the left.
-import extra/tui { Frame, Style }
+import extra/tui { Color, Frame, Style }
 import ./app { App }
+import ./cells
+import ./layout { Tap }
 import ./sheet { Sheet }
+import ./survey { Patch }
 import ./tower { Face, Spot }
 
 const gutter = 6  // columns for the heights
@@ -9,6 +12,13 @@ const rows_between_heights = 5
 
 const outline = Style { color: :numbered(250) }
 const faint = Style { dim: true }
+
+// Neighboring channels get different shades. The outlines and the dots say the same things
+// without color.
+const cool_shades: List<u8> = [24, 23, 60, 25, 29, 61, 30]
+const hot_shades: List<u8> = [88, 124, 52]
+const selected_cool_shade: u8 = 32
+const selected_hot_shade: u8 = 160
 
 // The part of the sheet that's on the screen, in the sheet's columns and rows.
 data Window { sheet: Sheet, left: Int, bottom: Int, columns: Int, rows: Int }
@@ -38,24 +48,91 @@ fn Window.put(self, edit frame: Frame, place: (Int, Int), glyph: Str, style: Sty
   frame.put(column, row, glyph, style)
 }
 
+// Returns the range of a face's lines across that are in view, without its folds.
+fn Window.columns_of(self, face: Face) -> (Int, Int) {
+  edge = @sheet.left_edge(face)
+  (max(@left - edge, 1), min(@left + @columns - edge, @sheet.across(face).end()))
+}
+
+// Returns the range of rows that are in view, without the base and the roof.
+fn Window.wall_rows(self) -> (Int, Int) {
+  (max(@bottom, 1), min(@bottom + @rows, @sheet.up().end()))
+}
+
 pub fn draw(edit frame: Frame, state: App) {
   window = Window.around(state.sheet(), state.cursor, frame)
   draw_heights(edit frame, window)
-  draw_outline(edit frame, window)
+  draw_outline(edit frame, window, state.survey.layout.limits.corner_zone)
+  selected = state.selected()
   for face in Face.all {
     draw_name(edit frame, window, face, face == state.cursor.face)
+    draw_patches(edit frame, window, face, state.survey.patches_on(face), selected)
   }
 
-  draw_taps(edit frame, window, state)
+  draw_taps(edit frame, window, state, selected)
+}
+
+fn shade(patch: Patch, selected: Tap?) -> Color {
+  (usual, lit) = if patch.is_too_large() {
+    (hot_shades[patch.tap.channel % hot_shades.size], selected_hot_shade)
+  } else {
+    (cool_shades[patch.tap.channel % cool_shades.size], selected_cool_shade)
+  }
+
+  :numbered(if patch.tap == selected { lit } else { usual })
+}
+
+// Each character shows the patch of the cell in its middle. It has a line at its right or below it
+// where the next character shows another patch.
+fn draw_patches(edit frame: Frame, window: Window, face: Face, patches: [Patch], selected: Tap?) {
+  (from, to) = window.columns_of(face)
+  if patches.is_empty() or from >= to { return }
+
+  taps = patches.map(patch => patch.tap)
+  (across, up, edge) = (window.sheet.across(face), window.sheet.up(), window.sheet.left_edge(face))
+  (low, high) = window.wall_rows()
+  var below = List<Size>()
+  for row in low..high {
+    owners = List.filled_by(
+      to - from,
+      i => cells.owner(taps, across.offset_of(from + i), up.offset_of(row)),
+    )
+    for i, owner in owners {
+      patch = patches[owner]
+      has_edge = owners.get(i + 1) is some(other) and other != owner
+      style = Style {
+        color: :numbered(250),
+        background: shade(patch, selected),
+        underline: below.get(i) is some(other) and other != owner,
+      }
+
+      window.put(edit frame, (edge + from + i, row), fill(patch, has_edge), style)
+    }
+
+    below = owners
+  }
+}
+
+fn fill(patch: Patch, has_edge: Bool) -> Str {
+  if has_edge { "▕" } else if patch.is_too_large() { "·" } else { " " }
 }
 
 // The cursor is a cross, or else lights up the tap that it's on.
-fn draw_taps(edit frame: Frame, window: Window, state: App) {
+fn draw_taps(edit frame: Frame, window: Window, state: App, selected: Tap?) {
   cursor = window.sheet.place_of(state.cursor)
   window.put(edit frame, cursor, "+", Style { reverse: true, bold: true })
-  for tap in state.layout.taps {
-    place = window.sheet.place_of(tap.spot)
-    window.put(edit frame, place, "●", Style { reverse: place == cursor })
+
+  // Taps can share a character when zoomed out, so those with a problem are drawn last.
+  for patch in state.survey.patches().sorted_by(patch => patch.is_too_large()) {
+    place = window.sheet.place_of(patch.tap.spot)
+    glyph = if patch.tap == selected { "◉" } else { "●" }
+    style = Style {
+      color: :numbered(231),
+      background: shade(patch, selected),
+      reverse: place == cursor,
+    }
+
+    window.put(edit frame, place, glyph, style)
   }
 }
 
@@ -75,10 +152,19 @@ fn draw_heights(edit frame: Frame, window: Window) {
   }
 }
 
-fn draw_outline(edit frame: Frame, window: Window) {
+// The base and the roof are drawn heavier along the corner zones.
+fn draw_outline(edit frame: Frame, window: Window, corner_zone: Int) {
   (right, roof) = (window.sheet.columns() - 1, window.sheet.rows() - 1)
-  for column in window.left..window.left + window.columns {
-    for row in [0, roof] { window.put(edit frame, (column, row), "─", outline) }
+  for face in Face.all {
+    axis = window.sheet.across(face)
+    (from, to) = window.columns_of(face)
+    for line in from..to {
+      offset = axis.offset_of(line)
+      glyph = if min(offset, axis.length - offset) <= corner_zone { "━" } else { "─" }
+      for row in [0, roof] {
+        window.put(edit frame, (window.sheet.left_edge(face) + line, row), glyph, outline)
+      }
+    }
   }
 
   for fold in Face.all.map(face => window.sheet.left_edge(face)) + [right] {
@@ -101,12 +187,11 @@ fn draw_outline(edit frame: Frame, window: Window) {
 
 // Centers the name over the part of the face that's in view, or just its initial if that's narrow.
 fn draw_name(edit frame: Frame, window: Window, face: Face, is_current: Bool) {
-  edge = window.sheet.left_edge(face)
-  from = max(edge + 1, window.left)
-  room = min(edge + window.sheet.across(face).end(), window.left + window.columns) - from
+  (from, to) = window.columns_of(face)
+  room = to - from
   if room <= 0 { return }
 
   name = if face.title.size <= room { face.title } else { face.title.first_bytes(1) }
-  column = window.on_screen((from + (room - name.size) / 2, 0)).0
+  column = window.on_screen((window.sheet.left_edge(face) + from + (room - name.size) / 2, 0)).0
   frame.put(column, 0, name, Style { bold: is_current, dim: not is_current })
 }

@@ -1,10 +1,12 @@
 // What the screen shows, and what each key does.
 import extra/term_ui as ui
-import extra/tui { Key, Style }
+import extra/tui { Key, Run, Style }
 import ./app { App }
 import ./drawing
 
 const rows_per_page = 10
+
+const alarm = Style { color: :red, bold: true }
 
 data Direction { arrow: Key, letter: Char, capital: Char, across: Int, up: Int }
 
@@ -17,10 +19,10 @@ const directions = [
 
 // This runs several times for each key, so the state changes only inside a handler.
 pub fn show(edit state: App) {
-  ui.label(heading(state), style: Style { bold: true })
+  ui.styled_text(heading(state), wraps: false)
   ui.canvas((edit frame) => drawing.draw(edit frame, state))
   ui.label(cursor_line(state))
-  ui.label(tap_line(state))
+  ui.styled_text(tap_line(state), wraps: false)
   notice_line(state)
 
   // This sees each key before its handler does.
@@ -35,9 +37,15 @@ pub fn show(edit state: App) {
   if ui.is_pressed(:char('q'), help: "quit") { ui.quit() }
 }
 
-fn heading(state: App) -> Text {
-  tower = state.layout.tower
-  "{tower.width} × {tower.depth} × {tower.height} mm · {state.layout.taps.size.with_noun("tap", "taps")}"
+fn heading(state: App) -> List<Run> {
+  tower = state.survey.layout.tower
+  patches = state.survey.patches()
+  too_large = patches.count(patch => patch.is_too_large())
+  [
+    Run { text: "{tower.width} × {tower.depth} × {tower.height} mm", style: Style { bold: true } },
+    Run { text: " · {patches.size.with_noun("tap", "taps")} · " },
+    Run { text: "{too_large} too large", style: if too_large > 0 { alarm } else { Style {} } },
+  ]
 }
 
 fn cursor_line(state: App) -> Text {
@@ -45,16 +53,25 @@ fn cursor_line(state: App) -> Text {
   "{cursor.face.title}, {cursor.across} across, {cursor.up} up · a column is {state.sheet().scale} mm"
 }
 
-fn tap_line(state: App) -> Text {
-  tap = state.selected() else return "This face has no taps."
-  "Tap {tap.channel} at {tap.spot.across}, {tap.spot.up}"
+fn tap_line(state: App) -> List<Run> {
+  tap = state.selected() else return [Run { text: "This face has no taps." }]
+  patch = state.survey.patch_of(tap)
+  verdict = if patch.is_too_large() { "over" } else { "within" }
+  limit = if patch.is_near_corner { "corner limit" } else { "limit" }
+  [
+    Run { text: "Tap {tap.channel} at {tap.spot.across}, {tap.spot.up} · " },
+    Run {
+      text: "{patch.area} mm², {verdict} the {limit} of {patch.max_area}",
+      style: if patch.is_too_large() { alarm } else { Style {} },
+    },
+  ]
 }
 
 fn notice_line(state: App) {
   match state.notice {
     none => ui.key_help()
     some(:done(text)) => ui.label(text, style: Style { color: :green })
-    some(:problem(text)) => ui.label(text, style: Style { color: :red, bold: true })
+    some(:problem(text)) => ui.label(text, style: alarm)
   }
 }
 

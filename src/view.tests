@@ -26,8 +26,8 @@ fn after(keys: Str) -> Desk {
 test "the four faces are unfolded side by side" {
   lines = after("--").screen.lines().map(line => "{line.trim_end()}")
   expect lines[1..4]
-    == ["        S    E   N    W", "  400 ┌────┬───┬────┬───┐", "      │    │   │    │   │"]
-  expect lines[11..13] == ["      │+   │   │    │   │", "    0 └────┴───┴────┴───┘"]
+    == ["        S    E   N    W", "  400 ┌────┬──━┬────┬──━┐", "      │    │   │    │   │"]
+  expect lines[11..13] == ["      │+   │   │    │   │", "    0 └────┴──━┴────┴──━┘"]
 }
 
 test "the cursor moves by a character, a millimeter, a page or a face" {
@@ -51,16 +51,31 @@ test "any tower can be drawn on any screen" (tower: Tower, columns: u8, rows: u8
 
 test "t places a tap, and x removes the nearest one on the face" {
   var desk = after("tllt")
-  expect desk.screen.contains("│● ● ") and desk.screen.contains("Placed tap 2.")
+  expect desk.screen.contains("│●·◉·") and desk.screen.contains("Placed tap 2.")
   desk.press("llx")
-  expect desk.screen.contains("│●   + ") and desk.screen.contains("Tap 1 at 5, 10")
+  expect desk.screen.contains("│◉···+·") and desk.screen.contains("Tap 1 at 5, 10")
   desk.press("\tx")
-  expect desk.screen.contains("There's no tap on this face.") and desk.state.layout.taps.size == 1
+  expect desk.screen.contains("There's no tap on this face.")
+    and desk.state.survey.layout.taps.size == 1
 }
 
 test "a refusal is explained until the next key" {
   var desk = after("Ht")
-  expect desk.screen.contains("too near the edge") and desk.state.layout.taps.is_empty()
+  expect desk.screen.contains("too near the edge") and desk.state.survey.layout.taps.is_empty()
   desk.press("l")
   expect not desk.screen.contains("too near the edge") and desk.screen.contains("quit")
+}
+
+test "patches are outlined, and dotted only if they're too large" {
+  var desk = Desk.new(Tower { height: 20 })
+  desk.press("ltlllltllllllt")
+  expect desk.screen.contains("│ ●▕  ● ▕···◉·······│")
+  expect desk.screen.contains("3 taps · 1 too large")
+  expect desk.screen.contains("Tap 3 at 60, 10 · 1100 mm², over the corner limit of 600")
+  desk.press("hhhhh")
+  expect desk.screen.contains("Tap 2 at 30, 10 · 500 mm², within the limit of 1200")
+}
+
+test "the corner zones are marked along the base" {
+  expect after("").screen.contains("└━━───────────────━━┴━━─────────━━┴")
 }
