@@ -11,6 +11,7 @@ const gutter = 6  // columns for the heights
 const rows_between_heights = 5
 
 const outline = Style { color: :numbered(250) }
+const crowded = Style { color: :numbered(16), background: :numbered(220), bold: true }
 const faint = Style { dim: true }
 
 // Neighboring channels get different shades. The outlines and the dots say the same things
@@ -123,16 +124,17 @@ fn draw_taps(edit frame: Frame, window: Window, state: App, selected: Tap?) {
   window.put(edit frame, cursor, "+", Style { reverse: true, bold: true })
 
   // Taps can share a character when zoomed out, so those with a problem are drawn last.
-  for patch in state.survey.patches().sorted_by(patch => patch.is_too_large()) {
+  for patch in state.survey.patches()
+      .sorted_by(patch => (patch.is_crowded(), patch.is_too_large())) {
     place = window.sheet.place_of(patch.tap.spot)
-    glyph = if patch.tap == selected { "◉" } else { "●" }
-    style = Style {
-      color: :numbered(231),
-      background: shade(patch, selected),
-      reverse: place == cursor,
+    (glyph, style) = if patch.is_crowded() {
+      ("!", crowded)
+    } else {
+      plain = Style { color: :numbered(231), background: shade(patch, selected) }
+      (if patch.tap == selected { "◉" } else { "●" }, plain)
     }
 
-    window.put(edit frame, place, glyph, style)
+    window.put(edit frame, place, glyph, Style { ..style, reverse: place == cursor })
   }
 }
 

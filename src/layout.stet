@@ -14,6 +14,7 @@ pub data Limits {
   max_area: Area = 1200,
   max_corner_area: Area = 600,
   corner_zone: Offset = 10,  // the width of the strip along each vertical edge
+  min_spacing: Offset = 8,   // between the inner ends of any two holes
 } where max_corner_area <= max_area, "the corner limit can't be above the usual one"
 
 // The taps are kept in reading order: face by face, from the top down, and from left to right.

@@ -1,15 +1,20 @@
 // What a layout comes to: the patch of wall that each tap stands for, and what's wrong with it.
 import ./cells
 import ./layout { Layout, Tap }
+import ./spacing
 import ./tower { Face, Offset }
 
 // Areas are in square millimeters.
-pub data Patch { tap: Tap, area: Int, is_near_corner: Bool, max_area: Int }
+pub data Patch { tap: Tap, area: Int, is_near_corner: Bool, max_area: Int, crowded_by: Tap? }
 
 pub fn Patch.is_too_large(self) -> Bool { @area > @max_area }
 
-// Returns a patch for each of a face's taps. No other face's taps come into it, so no patch wraps
-// around a corner.
+pub fn Patch.is_crowded(self) -> Bool { @crowded_by is not none }
+
+pub fn Patch.is_flagged(self) -> Bool { @is_too_large() or @is_crowded() }
+
+// Returns a patch for each of a face's taps. Only that face's taps share its cells, so no patch
+// wraps around a corner.
 fn patches_of(layout: Layout, face: Face) -> List<Patch> {
   spec taps_here = layout.taps.filter(tap => tap.spot.face == face)
   spec wide = layout.tower.face_width(face)
@@ -37,6 +42,15 @@ fn patches_of(layout: Layout, face: Face) -> List<Patch> {
         or (patch.is_near_corner and patch.area > layout.limits.max_corner_area))
   }
 
+  // A tap is flagged just when another, on any face, is nearer than the minimum spacing.
+  claim every patch in result {
+    patch.is_crowded() == any other in layout.taps {
+      other != patch.tap
+        and spacing.squared_gap(layout.tower, patch.tap.spot, other.spot)
+          < layout.limits.min_spacing * layout.limits.min_spacing
+    }
+  }
+
   taps = layout.taps_on(face)
   if taps.is_empty() { return [] }
 
@@ -49,7 +63,8 @@ fn patches_of(layout: Layout, face: Face) -> List<Patch> {
   for i, tap in taps {
     is_near_corner = on_left[i] > 0 or on_right[i] > 0
     max_area = if is_near_corner { layout.limits.max_corner_area } else { layout.limits.max_area }
-    patches.push(Patch { tap, area: areas[i], is_near_corner, max_area })
+    crowded_by = spacing.crowding(layout, tap)
+    patches.push(Patch { tap, area: areas[i], is_near_corner, max_area, crowded_by })
   }
 
   patches

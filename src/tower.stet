@@ -44,3 +44,18 @@ pub fn Tower.has_room_at(self, spot: Spot) -> Bool {
   margin = @wall + @clearance
   margin <= spot.across <= @face_width(spot.face) - margin and margin <= spot.up <= @height - margin
 }
+
+// From the south-west corner of the base, x runs east, y runs north and z runs up.
+pub data Point { x: Int, y: Int, z: Int }
+
+// Returns the point that a drill reaches from a spot, at some depth below the outer surface.
+pub fn Tower.point_at(self, spot: Spot, drilled: Offset) -> Point {
+  (x, y) = match spot.face {
+    :south => (Int(spot.across), Int(drilled))
+    :east => (@width - drilled, Int(spot.across))
+    :north => (@width - spot.across, @depth - drilled)
+    :west => (Int(drilled), @depth - spot.across)
+  }
+
+  Point { x, y, z: spot.up }
+}

@@ -3,9 +3,11 @@ import extra/term_ui as ui
 import extra/tui { Key, Run, Style }
 import ./app { App }
 import ./drawing
+import ./spacing
 
 const rows_per_page = 10
 
+const caution = Style { color: :yellow, bold: true }
 const alarm = Style { color: :red, bold: true }
 
 data Direction { arrow: Key, letter: Char, capital: Char, across: Int, up: Int }
@@ -23,6 +25,7 @@ pub fn show(edit state: App) {
   ui.canvas((edit frame) => drawing.draw(edit frame, state))
   ui.label(cursor_line(state))
   ui.styled_text(tap_line(state), wraps: false)
+  ui.label(crowding_line(state), style: caution)
   notice_line(state)
 
   // This sees each key before its handler does.
@@ -41,10 +44,13 @@ fn heading(state: App) -> List<Run> {
   tower = state.survey.layout.tower
   patches = state.survey.patches()
   too_large = patches.count(patch => patch.is_too_large())
+  crowded = patches.count(patch => patch.is_crowded())
   [
     Run { text: "{tower.width} × {tower.depth} × {tower.height} mm", style: Style { bold: true } },
     Run { text: " · {patches.size.with_noun("tap", "taps")} · " },
     Run { text: "{too_large} too large", style: if too_large > 0 { alarm } else { Style {} } },
+    Run { text: " · " },
+    Run { text: "{crowded} too close", style: if crowded > 0 { caution } else { Style {} } },
   ]
 }
 
@@ -65,6 +71,15 @@ fn tap_line(state: App) -> List<Run> {
       style: if patch.is_too_large() { alarm } else { Style {} },
     },
   ]
+}
+
+fn crowding_line(state: App) -> Text {
+  tap = state.selected() else return ""
+  other = state.survey.patch_of(tap).crowded_by else return ""
+  layout = state.survey.layout
+  gap = spacing.gap_text(layout.tower, tap.spot, other.spot)
+  "Tap {other.channel} on the {other.spot.face.name} face is {gap} mm from it inside, "
+    + "and the minimum is {layout.limits.min_spacing}."
 }
 
 fn notice_line(state: App) {

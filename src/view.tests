@@ -79,3 +79,10 @@ test "patches are outlined, and dotted only if they're too large" {
 test "the corner zones are marked along the base" {
   expect after("").screen.contains("└━━───────────────━━┴━━─────────━━┴")
 }
+
+test "two taps that meet inside a corner are both flagged, at opposite ends of the sheet" {
+  desk = after("tht")
+  expect desk.screen.contains("│!··") and desk.screen.contains("··!│")
+  expect desk.screen.contains("2 too close")
+  expect desk.screen.contains("Tap 1 on the south face is 2.8 mm from it inside")
+}
