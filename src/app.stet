@@ -1,5 +1,6 @@
 // The state of the editor, and what the technician can do to it. There are no ports here.
-import ./layout { Layout, Refusal, Tap }
+import ./form { Form, Invalid }
+import ./layout { Layout, Plan, Refusal, Tap }
 import ./sheet { Sheet }
 import ./survey { Survey }
 import ./tower { Face, Spot }
@@ -10,7 +11,15 @@ const usual_columns = 74
 // What came of the last key, to show until the next one.
 pub type Notice = done(Text) | problem(Text)
 
-pub data App { survey: Survey, cursor: Spot, zoom: Size, notice: Notice? = none }
+pub type Mode = browsing | filling(Form)
+
+pub data App {
+  survey: Survey,
+  cursor: Spot,
+  zoom: Size,
+  mode: Mode = :browsing,
+  notice: Notice? = none,
+}
 
 pub fn App.new(take layout: Layout) -> App {
   tower = layout.tower
@@ -60,28 +69,74 @@ pub fn App.selected(self) -> Tap? { @survey.layout.tap_near(@cursor) }
 
 // Every edit of the layout goes through here. `change` edits a draft and says what it did, and the
 // draft is dropped if it's refused.
-fn App.apply(edit self, change: fn(edit Layout) -> Text fails Refusal) {
+fn App.apply<E>(edit self, change: fn(edit Layout) -> Text fails E) {
   var draft = copy @survey.layout
-  report = change(edit draft) catch refusal {
-    @notice = :problem("Can't do that: {refusal.message()}.")
-    return
-  }
-
+  report = change(edit draft)
   @survey = Survey(draft)
   @notice = :done(report)
 }
 
+fn App.attempt(edit self, change: fn(edit Layout) -> Text fails Refusal) {
+  @apply(change) catch refusal { @notice = :problem(explain(refusal)) }
+}
+
+fn explain(refusal: Refusal) -> Text { "Can't do that: {refusal.message()}." }
+
 pub fn App.place_tap(edit self) {
   spot = @cursor
-  @apply((edit draft) => "Placed tap {draft.place(spot)}.")
+  @attempt((edit draft) => "Placed tap {draft.place(spot)}.")
 }
 
 pub fn App.remove_tap(edit self) {
   tap = @selected() else return @report_no_tap()
-  @apply((edit draft) => {
+  @attempt((edit draft) => {
     draft.remove(tap.channel)
     "Removed tap {tap.channel}."
   })
 }
 
 fn App.report_no_tap(edit self) { @notice = :problem("There's no tap on this face.") }
+
+// A form that's refused stays open, to be corrected.
+pub fn App.submit(edit self) {
+  :filling(filled) = copy @mode else return
+  @carry_out(filled) catch e {
+    problem = match e {
+      Invalid(invalid) => invalid.message
+      Refusal(refusal) => explain(refusal)
+    }
+
+    @mode = :filling(Form { ..filled, problem })
+    return
+  }
+
+  @mode = :browsing
+}
+
+fn App.carry_out(edit self, filled: Form) {
+  tower = @survey.layout.tower
+  match filled.purpose {
+    :setup =>
+      @set_up(Plan { ..@survey.layout.plan(), tower: filled.tower(), limits: filled.limits() })
+    :go_to => @cursor = Spot {
+      face: @cursor.face,
+      across: filled.number(:across, 1, tower.face_width(@cursor.face) - 1),
+      up: filled.number(:up, 1, tower.height - 1),
+    }
+  }
+}
+
+fn App.set_up(edit self, plan: Plan) {
+  before = @survey.layout.tower
+  @apply((edit draft) => {
+    draft = Layout.from_plan(plan)
+    "Changed the setup."
+  })
+
+  if plan.tower != before { @fit_to_tower() }
+}
+
+fn App.fit_to_tower(edit self) {
+  @zoom = sheet.zoom_to_fit(@survey.layout.tower, usual_columns)
+  @go_near(@cursor.face, @cursor.across, @cursor.up)
+}

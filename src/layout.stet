@@ -32,18 +32,42 @@ pub type Layout {
   // No hole runs into a neighboring wall, the roof or the base.
   claim every tap in @taps { @tower.has_room_at(tap.spot) }
 
-pub type Refusal = near_edge | spot_taken(Channel) | channel_taken(Channel)
+// A layout's parts, which nothing has checked against each other.
+pub data Plan { tower: Tower, limits: Limits, taps: List<Tap> }
+
+pub type Refusal =
+  | near_edge
+  | spot_taken(Channel)
+  | channel_taken(Channel)
+  | for_tap(Channel, Refusal)
 
 pub fn Refusal.message(self) -> Text {
   match self {
-    :near_edge => "that's too near the edge of the face"
+    :near_edge => "the hole would be too near the edge of the face"
     :spot_taken(channel) => "tap {channel} is already there"
     :channel_taken(channel) => "channel {channel} is in use"
+    :for_tap(channel, reason) => "for tap {channel}, {reason.message()}"
   }
 }
 
 pub fn Layout.new(tower: Tower = Tower {}, limits: Limits = Limits {}) -> Layout {
   Layout { tower, limits, taps: [] }
+}
+
+pub fn Layout.plan(self) -> Plan { Plan { tower: @tower, limits: @limits, taps: @taps } }
+
+// Fails if any tap doesn't fit, so that none is ever dropped unnoticed.
+pub fn Layout.from_plan(plan: Plan) -> Layout {
+  claim if succeeds {
+    result.taps.size == plan.taps.size and every tap in plan.taps { result.taps.has(tap) }
+  }
+
+  var layout = Layout.new(plan.tower, plan.limits)
+  for tap in plan.taps {
+    layout.add(tap) catch reason { fail Refusal.for_tap(tap.channel, reason) }
+  }
+
+  layout
 }
 
 // Says why no new hole can be drilled at this spot, or returns none if one can.

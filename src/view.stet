@@ -3,6 +3,7 @@ import extra/term_ui as ui
 import extra/tui { Key, Run, Style }
 import ./app { App }
 import ./drawing
+import ./form { Form }
 import ./spacing
 
 const rows_per_page = 10
@@ -34,9 +35,21 @@ pub fn show(edit state: App) {
     false
   })
 
+  match state.mode {
+    :browsing => browsing_keys(edit state)
+    :filling(_) => form_dialog(edit state)
+  }
+}
+
+fn browsing_keys(edit state: App) {
   cursor_keys(edit state)
   if ui.is_pressed(:char('t'), help: "tap") or ui.is_pressed(:char(' ')) { state.place_tap() }
   if ui.is_pressed(:char('x'), help: "remove") or ui.is_pressed(:delete) { state.remove_tap() }
+  if ui.is_pressed(:char('g'), help: "go to") { state.mode = :filling(form.go_to(state.cursor)) }
+  if ui.is_pressed(:char('s'), help: "setup") {
+    state.mode = :filling(form.setup(state.survey.layout.plan()))
+  }
+
   if ui.is_pressed(:char('q'), help: "quit") { ui.quit() }
 }
 
@@ -107,4 +120,33 @@ fn cursor_keys(edit state: App) {
   if ui.is_pressed(:tab, mods: :shift) { state.turn_to(state.cursor.face.previous) }
   if ui.is_pressed(:char('+')) or ui.is_pressed(:char('=')) { state.zoom_out(-1) }
   if ui.is_pressed(:char('-')) { state.zoom_out(1) }
+}
+
+fn form_dialog(edit state: App) {
+  :filling(shown) = copy state.mode else return
+  ui.dialog("form", shown.title, () => {
+    for index, field in shown.fields {
+      ui.row(gap: 1, () => {
+        ui.label(field.entry.label, width: :fixed(28))
+        ui.label(field.digits.pad_start(8), style: Style { reverse: index == shown.focus })
+        ui.label(field.entry.unit)
+      })
+    }
+
+    ui.text(shown.problem, style: alarm)
+    ui.key_help()
+    if edit state.mode is :filling(open) { field_keys(edit open) }
+    if ui.is_pressed(:enter, help: "apply") { state.submit() }
+    if ui.is_pressed(:escape, help: "cancel") { state.mode = :browsing }
+  })
+}
+
+fn field_keys(edit open: Form) {
+  for digit in "0123456789".chars {
+    if ui.is_pressed(:char(digit)) { open.type_digit(digit) }
+  }
+
+  if ui.is_pressed(:backspace) { open.erase_digit() }
+  if ui.is_pressed(:tab, help: "next") or ui.is_pressed(:down) { open.move_focus(1) }
+  if ui.is_pressed(:tab, mods: :shift) or ui.is_pressed(:up) { open.move_focus(-1) }
 }

@@ -1,5 +1,5 @@
 // A Session runs the view with no terminal.
-import ./layout { Layout }
+import ./layout { Layout, Limits }
 import ./tower { Spot, Tower }
 
 // The editor, and the terminal that it's on.
@@ -85,4 +85,38 @@ test "two taps that meet inside a corner are both flagged, at opposite ends of t
   expect desk.screen.contains("│!··") and desk.screen.contains("··!│")
   expect desk.screen.contains("2 too close")
   expect desk.screen.contains("Tap 1 on the south face is 2.8 mm from it inside")
+}
+
+test "g goes to an exact point, if that's on the face" {
+  expect after("g37\t123\r").state.cursor == Spot { face: :south, across: 37, up: 123 }
+  expect after("g379\x7f\r").state.cursor == Spot { face: :south, across: 37, up: 10 }
+  expect after("\tg70\r").screen.contains("From the left edge must be from 1 to 69.")
+}
+
+test "s changes the tower and its limits, and keeps the taps" {
+  desk = after("lts200\t150\t900\t4\t1\t5000\t2500\t20\t12\r")
+  layout = desk.state.survey.layout
+  expect layout.tower == Tower { width: 200, depth: 150, height: 900, wall: 4, clearance: 1 }
+  expect layout.limits
+    == Limits { max_area: 5000, max_corner_area: 2500, corner_zone: 20, min_spacing: 12 }
+  expect desk.screen.contains("Tap 1 at 10, 10 · 180000 mm²") and desk.screen.contains("West")
+}
+
+test "a setup that's refused says why, and changes nothing" {
+  (keys, reason) = each(
+    ("0", "must be from 1 to 10000"),
+    ("99999999999999999999999", "must be from 1 to 10000"),
+    ("1\x7f", "must be from 1 to 10000"),
+    ("9", "leave no room"),
+    ("\t\t\t\t\t500", "corner patch must be from 1 to 500"),
+    ("\t\t\t4", "for tap 1, the hole"),
+  )
+  var desk = after("ts{keys}\r")
+  expect desk.screen.contains(reason)
+  desk.press("\x1b")
+  expect desk.state == App { ..after("t").state, notice: none }
+}
+
+test "the cursor stays on a tower that shrinks" {
+  expect after("g90\t390\rs50\t\t100\r").state.cursor == Spot { face: :south, across: 49, up: 99 }
 }

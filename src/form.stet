@@ -1,0 +1,112 @@
+// A few whole numbers that are typed in together.
+import ./layout { Plan, Limits }
+import ./tower { Length, Offset, Spot, Tower, max_length }
+
+pub table Entry   | label: Str                | unit: Str {
+  width           | "Width (south, north)"    | "mm"
+  depth           | "Depth (east, west)"      | "mm"
+  height          | "Height"                  | "mm"
+  wall            | "Wall thickness"          | "mm"
+  clearance       | "Clearance around a hole" | "mm"
+  max_area        | "Largest patch"           | "mm²"
+  max_corner_area | "Largest corner patch"    | "mm²"
+  corner_zone     | "Corner zone"             | "mm"
+  min_spacing     | "Tap spacing inside"      | "mm"
+  across          | "From the left edge"      | "mm"
+  up              | "Above the base"          | "mm"
+}
+
+pub type Purpose = setup | go_to
+
+pub data Field { entry: Entry, digits: Text }
+
+pub data Form {
+  purpose: Purpose,
+  title: Text,
+  fields: List<Field>,
+  focus: Size = 0,
+  is_typing: Bool = false,  // Until then, a digit replaces what the field has.
+  problem: Text = "",
+}
+
+pub data Invalid { message: Text }
+
+fn fields(values: [(Entry, Int)]) -> List<Field> {
+  values.map(((entry, number)) => Field { entry, digits: "{number}" })
+}
+
+pub fn setup(plan: Plan) -> Form {
+  (tower, limits) = (plan.tower, plan.limits)
+  Form {
+    purpose: :setup,
+    title: "Tower and limits",
+    fields: fields([
+      (:width, tower.width),
+      (:depth, tower.depth),
+      (:height, tower.height),
+      (:wall, tower.wall),
+      (:clearance, tower.clearance),
+      (:max_area, limits.max_area),
+      (:max_corner_area, limits.max_corner_area),
+      (:corner_zone, limits.corner_zone),
+      (:min_spacing, limits.min_spacing),
+    ]),
+  }
+}
+
+pub fn go_to(spot: Spot) -> Form {
+  Form {
+    purpose: :go_to,
+    title: "Go to a point on the {spot.face.name} face",
+    fields: fields([(:across, spot.across), (:up, spot.up)]),
+  }
+}
+
+pub fn Form.move_focus(edit self, steps: Int) {
+  @focus = (@focus + steps).floor_mod(@fields.size)
+  @is_typing = false
+}
+
+pub fn Form.type_digit(edit self, digit: Char) {
+  if not @is_typing { @fields[@focus].digits.clear() }
+  @fields[@focus].digits.push_char(digit)
+  @is_typing = true
+}
+
+pub fn Form.erase_digit(edit self) {
+  _ = @fields[@focus].digits.pop()
+  @is_typing = true
+}
+
+// Reads a field, and fails unless it's from `low` to `high`.
+pub fn Form.number(self, entry: Entry, low: Int, high: Int = Int.max_value()) -> Int {
+  field = @fields.first_where(field => field.entry == entry) else panic("the form has this field")
+  if field.digits.to_int() is some(number) and low <= number <= high { return number }
+
+  range = if high == Int.max_value() { "a number from {low} up" } else { "from {low} to {high}" }
+  fail Invalid { message: "{entry.label} must be {range}." }
+}
+
+fn Form.length(self, entry: Entry) -> Length { @number(entry, 1, max_length) }
+
+fn Form.offset(self, entry: Entry) -> Offset { @number(entry, 0, max_length) }
+
+pub fn Form.tower(self) -> Tower {
+  (width, depth, height) = (@length(:width), @length(:depth), @length(:height))
+  (wall, clearance) = (@length(:wall), @length(:clearance))
+  if 2 * (wall + clearance) > min(min(width, depth), height) {
+    fail Invalid { message: "The walls and the clearance leave no room for a tap." }
+  }
+
+  Tower { width, depth, height, wall, clearance }
+}
+
+pub fn Form.limits(self) -> Limits {
+  max_area = @number(:max_area, 1)
+  Limits {
+    max_area,
+    max_corner_area: @number(:max_corner_area, 1, max_area),
+    corner_zone: @offset(:corner_zone),
+    min_spacing: @offset(:min_spacing),
+  }
+}
