@@ -1,12 +1,15 @@
 // The state of the editor, and what the technician can do to it. There are no ports here.
 import ./form { Form, Invalid }
 import ./layout { Layout, Plan, Refusal, Tap }
+import ./rib { Course, Rib }
 import ./sheet { Sheet }
 import ./survey { Survey }
 import ./tower { Face, Spot }
 
 // The columns that an 80-column terminal has for the faces.
 const usual_columns = 74
+
+const no_tap_here = "There's no tap on this face."
 
 // What came of the last key, to show until the next one.
 pub type Notice = done(Text) | problem(Text)
@@ -77,7 +80,7 @@ fn App.apply<E>(edit self, change: fn(edit Layout) -> Text fails E) {
 }
 
 fn App.attempt(edit self, change: fn(edit Layout) -> Text fails Refusal) {
-  @apply(change) catch refusal { @notice = :problem(explain(refusal)) }
+  @apply(change) catch refusal { @complain(explain(refusal)) }
 }
 
 fn explain(refusal: Refusal) -> Text { "Can't do that: {refusal.message()}." }
@@ -88,14 +91,34 @@ pub fn App.place_tap(edit self) {
 }
 
 pub fn App.remove_tap(edit self) {
-  tap = @selected() else return @report_no_tap()
+  tap = @selected() else return @complain(no_tap_here)
   @attempt((edit draft) => {
     draft.remove(tap.channel)
     "Removed tap {tap.channel}."
   })
 }
 
-fn App.report_no_tap(edit self) { @notice = :problem("There's no tap on this face.") }
+fn App.complain(edit self, problem: Str) { @notice = :problem(problem) }
+
+// A new rib starts at the cursor, and as thick as the last one.
+pub fn App.begin_rib(edit self, course: Course) {
+  layout = @survey.layout
+  center = if course is :floor { @cursor.up } else { @cursor.across }
+  thickness = layout.ribs.last()?.thickness else layout.tower.wall
+  @mode = :filling(form.new_rib(Rib { course, center, thickness }))
+}
+
+pub fn App.rib_at_cursor(self) -> Rib? {
+  @survey.layout.ribs.last_where(rib => @sheet().shows_rib_at(rib, @cursor))
+}
+
+pub fn App.remove_rib(edit self) {
+  rib = @rib_at_cursor() else return @complain("There's no rib under the cursor.")
+  @attempt((edit draft) => {
+    draft.remove_rib(rib)
+    "Removed {rib.name()}."
+  })
+}
 
 // A form that's refused stays open, to be corrected.
 pub fn App.submit(edit self) {
@@ -118,6 +141,13 @@ fn App.carry_out(edit self, filled: Form) {
   match filled.purpose {
     :setup =>
       @set_up(Plan { ..@survey.layout.plan(), tower: filled.tower(), limits: filled.limits() })
+    :rib(course) => {
+      rib = filled.rib(course, tower)
+      @apply((edit draft) => {
+        draft.add_rib(rib)
+        "Added {rib.name()}."
+      })
+    }
     :go_to => @cursor = Spot {
       face: @cursor.face,
       across: filled.number(:across, 1, tower.face_width(@cursor.face) - 1),

@@ -3,8 +3,9 @@ import extra/tui { Color, Frame, Style }
 import ./app { App }
 import ./cells
 import ./layout { Tap }
+import ./rib { Rib }
 import ./sheet { Sheet }
-import ./survey { Patch }
+import ./survey { Patch, Survey }
 import ./tower { Face, Spot }
 
 const gutter = 6  // columns for the heights
@@ -67,7 +68,7 @@ pub fn draw(edit frame: Frame, state: App) {
   selected = state.selected()
   for face in Face.all {
     draw_name(edit frame, window, face, face == state.cursor.face)
-    draw_patches(edit frame, window, face, state.survey.patches_on(face), selected)
+    draw_wall(edit frame, window, face, state.survey, selected)
   }
 
   draw_taps(edit frame, window, state, selected)
@@ -83,31 +84,40 @@ fn shade(patch: Patch, selected: Tap?) -> Color {
   :numbered(if patch.tap == selected { lit } else { usual })
 }
 
-// Each character shows the patch of the cell in its middle. It has a line at its right or below it
-// where the next character shows another patch.
-fn draw_patches(edit frame: Frame, window: Window, face: Face, patches: [Patch], selected: Tap?) {
+// Each character shows the patch of the cell in its middle, and any rib behind it. It has a line at
+// its right or below it where the next character shows another patch.
+fn draw_wall(edit frame: Frame, window: Window, face: Face, survey: Survey, selected: Tap?) {
   (from, to) = window.columns_of(face)
-  if patches.is_empty() or from >= to { return }
+  if from >= to { return }
 
+  patches = survey.patches_on(face)
   taps = patches.map(patch => patch.tap)
   (across, up, edge) = (window.sheet.across(face), window.sheet.up(), window.sheet.left_edge(face))
   (low, high) = window.wall_rows()
   var below = List<Size>()
   for row in low..high {
-    owners = List.filled_by(
-      to - from,
-      i => cells.owner(taps, across.offset_of(from + i), up.offset_of(row)),
-    )
-    for i, owner in owners {
-      patch = patches[owner]
-      has_edge = owners.get(i + 1) is some(other) and other != owner
-      style = Style {
-        color: :numbered(250),
-        background: shade(patch, selected),
-        underline: below.get(i) is some(other) and other != owner,
+    spots = List.filled_by(to - from, i => Spot {
+      face,
+      across: across.offset_of(from + i),
+      up: up.offset_of(row),
+    })
+
+    owners: List<Size> = if taps.is_empty() {
+      []
+    } else {
+      spots.map(spot => cells.owner(taps, spot.across, spot.up))
+    }
+
+    for i, spot in spots {
+      var glyph: Str = " ", style = outline
+      if owners.get(i) is some(owner) {
+        glyph = fill(patches[owner], has_edge: owners.get(i + 1) is some(other) and other != owner)
+        style.background = shade(patches[owner], selected)
+        style.underline = below.get(i) is some(other) and other != owner
       }
 
-      window.put(edit frame, (edge + from + i, row), fill(patch, has_edge), style)
+      glyph = rib_glyph(window.sheet, survey.layout.ribs, spot) else glyph
+      window.put(edit frame, (edge + from + i, row), glyph, style)
     }
 
     below = owners
@@ -116,6 +126,16 @@ fn draw_patches(edit frame: Frame, window: Window, face: Face, patches: [Patch],
 
 fn fill(patch: Patch, has_edge: Bool) -> Str {
   if has_edge { "▕" } else if patch.is_too_large() { "·" } else { " " }
+}
+
+fn rib_glyph(sheet: Sheet, ribs: [Rib], spot: Spot) -> Str? {
+  here = ribs.filter(rib => sheet.shows_rib_at(rib, spot))
+  match (here.any(rib => rib.course is :upright(_)), here.any(rib => rib.course is :floor)) {
+    (true, true) => "╬"
+    (true, false) => "║"
+    (false, true) => "═"
+    (false, false) => none
+  }
 }
 
 // The cursor is a cross, or else lights up the tap that it's on.

@@ -1,5 +1,6 @@
 // A few whole numbers that are typed in together.
 import ./layout { Plan, Limits }
+import ./rib { Course, Rib }
 import ./tower { Length, Offset, Spot, Tower, max_length }
 
 pub table Entry   | label: Str                | unit: Str {
@@ -14,9 +15,11 @@ pub table Entry   | label: Str                | unit: Str {
   min_spacing     | "Tap spacing inside"      | "mm"
   across          | "From the left edge"      | "mm"
   up              | "Above the base"          | "mm"
+  center          | "Center"                  | "mm"
+  thickness       | "Thickness"               | "mm"
 }
 
-pub type Purpose = setup | go_to
+pub type Purpose = setup | go_to | rib(Course)
 
 pub data Field { entry: Entry, digits: Text }
 
@@ -59,6 +62,17 @@ pub fn go_to(spot: Spot) -> Form {
     purpose: :go_to,
     title: "Go to a point on the {spot.face.name} face",
     fields: fields([(:across, spot.across), (:up, spot.up)]),
+  }
+}
+
+pub fn new_rib(rib: Rib) -> Form {
+  Form {
+    purpose: :rib(rib.course),
+    title: match rib.course {
+      :upright(face) => "Upright rib behind the {face.name} face"
+      :floor => "Floor rib behind all four faces"
+    },
+    fields: fields([(:center, rib.center), (:thickness, rib.thickness)]),
   }
 }
 
@@ -109,4 +123,8 @@ pub fn Form.limits(self) -> Limits {
     corner_zone: @offset(:corner_zone),
     min_spacing: @offset(:min_spacing),
   }
+}
+
+pub fn Form.rib(self, course: Course, tower: Tower) -> Rib {
+  Rib { course, center: @number(:center, 0, course.span(tower)), thickness: @length(:thickness) }
 }

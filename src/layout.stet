@@ -1,5 +1,6 @@
-// The taps on one tower. Every change goes through this module, which refuses a tap that can't be
-// drilled or measured.
+// The ribs and taps of one tower. Every change goes through this module, which refuses a tap that
+// can't be drilled or measured.
+import ./rib { Rib }
 import ./tower { Face, Offset, Spot, Tower }
 
 // A tap is known by its measuring channel.
@@ -21,6 +22,7 @@ pub data Limits {
 pub type Layout {
   pub readonly tower: Tower,
   pub readonly limits: Limits,
+  pub readonly ribs: List<Rib>,
   pub readonly taps: List<Tap>,
 }
   // Every tap has its own channel, and its own hole.
@@ -31,12 +33,18 @@ pub type Layout {
   }
   // No hole runs into a neighboring wall, the roof or the base.
   claim every tap in @taps { @tower.has_room_at(tap.spot) }
+  // No hole runs into a rib.
+  claim every tap in @taps {
+    every rib in @ribs { not rib.blocks(tap.spot, @tower.clearance) }
+  }
 
 // A layout's parts, which nothing has checked against each other.
-pub data Plan { tower: Tower, limits: Limits, taps: List<Tap> }
+pub data Plan { tower: Tower, limits: Limits, ribs: List<Rib>, taps: List<Tap> }
 
 pub type Refusal =
   | near_edge
+  | on_rib(Rib)
+  | rib_outside(Rib)
   | spot_taken(Channel)
   | channel_taken(Channel)
   | for_tap(Channel, Refusal)
@@ -44,6 +52,8 @@ pub type Refusal =
 pub fn Refusal.message(self) -> Text {
   match self {
     :near_edge => "the hole would be too near the edge of the face"
+    :on_rib(rib) => "the hole would hit {rib.name()}"
+    :rib_outside(rib) => "{rib.name()} would be outside the tower"
     :spot_taken(channel) => "tap {channel} is already there"
     :channel_taken(channel) => "channel {channel} is in use"
     :for_tap(channel, reason) => "for tap {channel}, {reason.message()}"
@@ -51,18 +61,21 @@ pub fn Refusal.message(self) -> Text {
 }
 
 pub fn Layout.new(tower: Tower = Tower {}, limits: Limits = Limits {}) -> Layout {
-  Layout { tower, limits, taps: [] }
+  Layout { tower, limits, ribs: [], taps: [] }
 }
 
-pub fn Layout.plan(self) -> Plan { Plan { tower: @tower, limits: @limits, taps: @taps } }
+pub fn Layout.plan(self) -> Plan {
+  Plan { tower: @tower, limits: @limits, ribs: @ribs, taps: @taps }
+}
 
-// Fails if any tap doesn't fit, so that none is ever dropped unnoticed.
+// Fails if any rib or tap doesn't fit, so that none is ever dropped unnoticed.
 pub fn Layout.from_plan(plan: Plan) -> Layout {
   claim if succeeds {
     result.taps.size == plan.taps.size and every tap in plan.taps { result.taps.has(tap) }
   }
 
   var layout = Layout.new(plan.tower, plan.limits)
+  for rib in plan.ribs { layout.add_rib(rib) }
   for tap in plan.taps {
     layout.add(tap) catch reason { fail Refusal.for_tap(tap.channel, reason) }
   }
@@ -72,9 +85,16 @@ pub fn Layout.from_plan(plan: Plan) -> Layout {
 
 // Says why no new hole can be drilled at this spot, or returns none if one can.
 pub fn Layout.obstacle_at(self, spot: Spot) -> Refusal? {
-  claim (result is none) == (@tower.has_room_at(spot) and every tap in @taps { tap.spot != spot })
+  claim (result is none)
+    == (@tower.has_room_at(spot)
+      and every rib in @ribs { not rib.blocks(spot, @tower.clearance) }
+      and every tap in @taps { tap.spot != spot })
 
   if not @tower.has_room_at(spot) { return :near_edge }
+  if @ribs.first_where(rib => rib.blocks(spot, @tower.clearance)) is some(rib) {
+    return :on_rib(rib)
+  }
+
   if @taps.first_where(tap => tap.spot == spot) is some(tap) { return :spot_taken(tap.channel) }
   none
 }
@@ -119,6 +139,17 @@ fn Layout.free_channel(self) -> Channel {
 pub fn Layout.remove(edit self, channel: Channel) {
   if @taps.find_where(tap => tap.channel == channel) is some(at) { @taps.remove(at) }
 }
+
+pub fn Layout.add_rib(edit self, rib: Rib) {
+  if rib.center > rib.course.span(@tower) { fail Refusal.rib_outside(rib) }
+  if @taps.first_where(tap => rib.blocks(tap.spot, @tower.clearance)) is some(tap) {
+    fail Refusal.for_tap(tap.channel, :on_rib(rib))
+  }
+
+  @ribs.push_unique(rib)
+}
+
+pub fn Layout.remove_rib(edit self, rib: Rib) { @ribs.retain(other => other != rib) }
 
 pub fn Layout.taps_on(self, face: Face) -> List<Tap> { @taps.filter(tap => tap.spot.face == face) }
 

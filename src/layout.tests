@@ -32,3 +32,41 @@ test "the tap near a spot is on the same face" {
   expect layout.tap_near(at(:south, 99, 10))?.channel == 2
   expect layout.tap_near(at(:north, 1, 10)) is none
 }
+
+const upright = Rib { course: :upright(:south), center: 50, thickness: 4 }
+const floor = Rib { course: :floor, center: 100, thickness: 3 }
+
+fn with_ribs() -> Layout {
+  Layout.from_plan(Plan { ..Layout.new().plan(), ribs: [upright, floor] })
+}
+
+test "an upright blocks its own face, out to the clearance" {
+  layout = with_ribs()
+  blocked = List
+    .filled_by(100, i => i)
+    .filter(x => layout.obstacle_at(at(:south, x, 20)) == :on_rib(upright))
+  expect blocked == [47, 48, 49, 50, 51, 52, 53]
+  expect layout.obstacle_at(at(:north, 50, 20)) is none
+}
+
+test "a floor blocks every face, and half a millimeter of it counts" {
+  (layout, face) = (with_ribs(), each(Face.all))
+  expect layout.obstacle_at(at(face, 20, each(97, 103))) == :on_rib(floor)
+  expect layout.obstacle_at(at(face, 20, each(96, 104))) is none
+}
+
+test "a rib can't be put behind a tap, or outside the tower" {
+  var layout = layout_of([at(:south, 52, 10)])
+  expect layout.add_rib(upright) fails :for_tap(1, :on_rib(_))
+  expect layout.add_rib(Rib { ..upright, course: :upright(:east), center: 71 }) fails :rib_outside(
+    _
+  )
+  expect layout.ribs.is_empty()
+}
+
+test "a tower can't be made too short for its ribs" {
+  expect Layout.from_plan(Plan {
+    ..with_ribs().plan(),
+    tower: Tower { height: 99 },
+  }) fails :rib_outside(_)
+}

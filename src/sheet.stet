@@ -1,6 +1,7 @@
 // The unfolded faces as a grid of characters, at some zoom. Columns count from the south face's
 // left edge, and rows count up from the base. Each fold, the base and the roof take a line of their
 // own.
+import ./rib { Rib }
 import ./tower { Face, Offset, Spot, Tower }
 
 // The millimeters that a column can stand for, from the closest zoom to the farthest.
@@ -49,6 +50,15 @@ pub fn Sheet.rows(self) -> Int { @up().end() + 1 }
 // Returns the column and row at which a spot is drawn.
 pub fn Sheet.place_of(self, spot: Spot) -> (Int, Int) {
   (@left_edge(spot.face) + @across(spot.face).line_of(spot.across), @up().line_of(spot.up))
+}
+
+// Returns whether a rib is drawn in the same character as a spot. However thin it is, it takes the
+// line nearest to its center.
+pub fn Sheet.shows_rib_at(self, rib: Rib, spot: Spot) -> Bool {
+  offset = rib.course.offset_of(spot) else return false
+  axis = if rib.course is :floor { @up() } else { @across(spot.face) }
+  line = axis.line_of(offset)
+  line == axis.line_of(rib.center) or 2 * (axis.offset_of(line) - rib.center).abs() <= rib.thickness
 }
 
 // Returns the spot one column to the left (-1) or right (1), which may be around a corner.

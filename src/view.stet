@@ -45,6 +45,9 @@ fn browsing_keys(edit state: App) {
   cursor_keys(edit state)
   if ui.is_pressed(:char('t'), help: "tap") or ui.is_pressed(:char(' ')) { state.place_tap() }
   if ui.is_pressed(:char('x'), help: "remove") or ui.is_pressed(:delete) { state.remove_tap() }
+  if ui.is_pressed(:char('v'), help: "upright") { state.begin_rib(:upright(state.cursor.face)) }
+  if ui.is_pressed(:char('f'), help: "floor") { state.begin_rib(:floor) }
+  if ui.is_pressed(:char('X')) { state.remove_rib() }
   if ui.is_pressed(:char('g'), help: "go to") { state.mode = :filling(form.go_to(state.cursor)) }
   if ui.is_pressed(:char('s'), help: "setup") {
     state.mode = :filling(form.setup(state.survey.layout.plan()))
@@ -69,7 +72,12 @@ fn heading(state: App) -> List<Run> {
 
 fn cursor_line(state: App) -> Text {
   cursor = state.cursor
-  "{cursor.face.title}, {cursor.across} across, {cursor.up} up · a column is {state.sheet().scale} mm"
+  position = "{cursor.face.title}, {cursor.across} across, {cursor.up} up"
+  if state.rib_at_cursor() is some(rib) {
+    return "{position} · {rib.name()} is {rib.thickness} mm thick"
+  }
+
+  "{position} · a column is {state.sheet().scale} mm"
 }
 
 fn tap_line(state: App) -> List<Run> {

@@ -120,3 +120,17 @@ test "a setup that's refused says why, and changes nothing" {
 test "the cursor stays on a tower that shrinks" {
   expect after("g90\t390\rs50\t\t100\r").state.cursor == Spot { face: :south, across: 49, up: 99 }
 }
+
+test "ribs are drawn, refuse a tap, and can be removed" {
+  var desk = after("v50\t12\rf30\t3\r")
+  expect desk.screen.contains("│════════╬╬╬════════│═════════════│")
+  expect desk.screen.contains("│+       ║║║        │             │")
+  desk.press("kkt")
+  expect desk.screen.contains("the hole would hit the floor rib at 30 up")
+  desk.press("Xt")
+  expect desk.screen.contains("Placed tap 1.") and not desk.screen.contains("═")
+  desk.press("X")
+  expect desk.screen.contains("There's no rib under the cursor.")
+  desk.press("v\r")
+  expect desk.screen.contains("for tap 1, the hole")
+}
