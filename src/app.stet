@@ -2,6 +2,7 @@
 import ./form { Form, Invalid }
 import ./layout { Layout, Plan, Refusal, Tap }
 import ./rib { Course, Rib }
+import ./row { Row }
 import ./sheet { Sheet }
 import ./survey { Survey }
 import ./tower { Face, Spot }
@@ -14,13 +15,15 @@ const no_tap_here = "There's no tap on this face."
 // What came of the last key, to show until the next one.
 pub type Notice = done(Text) | problem(Text)
 
-pub type Mode = browsing | filling(Form)
+// While a row is being laid, the cursor is its other end.
+pub type Mode = browsing | filling(Form) | laying_row(first: Spot)
 
 pub data App {
   survey: Survey,
   cursor: Spot,
   zoom: Size,
   mode: Mode = :browsing,
+  row_count: row.Count = 5,
   notice: Notice? = none,
 }
 
@@ -51,7 +54,8 @@ pub fn App.go_near(edit self, face: Face, across: Int, up: Int) {
 }
 
 pub fn App.step_sideways(edit self, direction: Int) {
-  @cursor = @sheet().beside(@cursor, direction)
+  spot = @sheet().beside(@cursor, direction)
+  if @can_reach(spot.face) { @cursor = spot }
 }
 
 pub fn App.step_up(edit self, rows: Int) { @cursor.up = @sheet().up().moved(@cursor.up, rows) }
@@ -61,7 +65,12 @@ pub fn App.nudge(edit self, across: Int, up: Int) {
   @go_near(@cursor.face, @cursor.across + across, @cursor.up + up)
 }
 
-pub fn App.turn_to(edit self, face: Face) { @go_near(face, @cursor.across, @cursor.up) }
+pub fn App.turn_to(edit self, face: Face) {
+  if @can_reach(face) { @go_near(face, @cursor.across, @cursor.up) }
+}
+
+// A row stays on the face where it began.
+fn App.can_reach(self, face: Face) -> Bool { face == @cursor.face or @mode is not :laying_row(_) }
 
 pub fn App.zoom_out(edit self, steps: Int) {
   @zoom = (@zoom + steps).clamp(0, sheet.scales.size - 1)
@@ -99,6 +108,46 @@ pub fn App.remove_tap(edit self) {
 }
 
 fn App.complain(edit self, problem: Str) { @notice = :problem(problem) }
+
+// The row's other end starts opposite the cursor, since most rows are centered on their face.
+pub fn App.begin_row(edit self, is_upright: Bool) {
+  tower = @survey.layout.tower
+  @mode = :laying_row(@cursor)
+  if is_upright {
+    @cursor.up = tower.height - @cursor.up
+  } else {
+    @cursor.across = tower.face_width(@cursor.face) - @cursor.across
+  }
+}
+
+pub fn App.pending_row(self) -> Row? {
+  :laying_row(first) = @mode else return none
+  Row { first, last: @cursor, count: @row_count }
+}
+
+pub fn App.change_row_count(edit self, more: Int) { @row_count = max(@row_count + more, 2) }
+
+// The cursor goes back to where the row began, ready for the next level.
+pub fn App.leave_row(edit self) {
+  if @mode is :laying_row(first) { @cursor = first }
+  @mode = :browsing
+}
+
+pub fn App.place_row(edit self) {
+  pending = @pending_row() else return
+  spots = pending.spots()
+  if spots.all(spot => @survey.layout.obstacle_at(spot) is not none) {
+    return @complain("None of the row's holes can be drilled.")
+  }
+
+  @attempt((edit draft) => {
+    placed = pending.place_on(edit draft)
+    if placed == spots.size { return "Placed {placed.with_noun("tap", "taps")}." }
+    "Placed {placed} of {spots.size} taps. The rest were on a rib, an edge or another tap."
+  })
+
+  @leave_row()
+}
 
 // A new rib starts at the cursor, and as thick as the last one.
 pub fn App.begin_rib(edit self, course: Course) {

@@ -72,6 +72,26 @@ pub fn draw(edit frame: Frame, state: App) {
   }
 
   draw_taps(edit frame, window, state, selected)
+  if state.pending_row() is some(pending) {
+    draw_proposed(edit frame, window, state, pending.spots())
+  }
+}
+
+// Shows where holes would go, and which of them can't be drilled.
+fn draw_proposed(edit frame: Frame, window: Window, state: App, spots: [Spot]) {
+  for spot in spots {
+    (glyph, color) = if state.survey.layout.obstacle_at(spot) is none {
+      ("○", Color.green)
+    } else {
+      ("×", Color.red)
+    }
+
+    window.put(edit frame, window.sheet.place_of(spot), glyph, Style {
+      color,
+      bold: true,
+      reverse: spot == state.cursor,
+    })
+  }
 }
 
 fn shade(patch: Patch, selected: Tap?) -> Color {

@@ -25,8 +25,14 @@ pub fn show(edit state: App) {
   ui.styled_text(heading(state), wraps: false)
   ui.canvas((edit frame) => drawing.draw(edit frame, state))
   ui.label(cursor_line(state))
-  ui.styled_text(tap_line(state), wraps: false)
-  ui.label(crowding_line(state), style: caution)
+  if state.pending_row() is some(pending) {
+    ui.label("Row of {pending.spots().size} from {pending.first.across}, {pending.first.up}")
+    ui.label("Move the cursor to set its other end. A hole marked × will be left out.")
+  } else {
+    ui.styled_text(tap_line(state), wraps: false)
+    ui.label(crowding_line(state), style: caution)
+  }
+
   notice_line(state)
 
   // This sees each key before its handler does.
@@ -38,12 +44,15 @@ pub fn show(edit state: App) {
   match state.mode {
     :browsing => browsing_keys(edit state)
     :filling(_) => form_dialog(edit state)
+    :laying_row(_) => row_keys(edit state)
   }
 }
 
 fn browsing_keys(edit state: App) {
   cursor_keys(edit state)
   if ui.is_pressed(:char('t'), help: "tap") or ui.is_pressed(:char(' ')) { state.place_tap() }
+  if ui.is_pressed(:char('r'), help: "row") { state.begin_row(is_upright: false) }
+  if ui.is_pressed(:char('R')) { state.begin_row(is_upright: true) }
   if ui.is_pressed(:char('x'), help: "remove") or ui.is_pressed(:delete) { state.remove_tap() }
   if ui.is_pressed(:char('v'), help: "upright") { state.begin_rib(:upright(state.cursor.face)) }
   if ui.is_pressed(:char('f'), help: "floor") { state.begin_rib(:floor) }
@@ -54,6 +63,14 @@ fn browsing_keys(edit state: App) {
   }
 
   if ui.is_pressed(:char('q'), help: "quit") { ui.quit() }
+}
+
+fn row_keys(edit state: App) {
+  cursor_keys(edit state)
+  if ui.is_pressed(:char('['), help: "fewer") { state.change_row_count(-1) }
+  if ui.is_pressed(:char(']'), help: "more") { state.change_row_count(1) }
+  if ui.is_pressed(:enter, help: "place the row") { state.place_row() }
+  if ui.is_pressed(:escape, help: "cancel") { state.leave_row() }
 }
 
 fn heading(state: App) -> List<Run> {

@@ -134,3 +134,20 @@ test "ribs are drawn, refuse a tap, and can be removed" {
   desk.press("v\r")
   expect desk.screen.contains("for tap 1, the hole")
 }
+
+test "r previews a row across the face, and Enter places what can be drilled" {
+  var desk = after("v50\rlr")
+  expect desk.screen.contains("│ ○   ○   ×   ○   ○ │") and desk.state.survey.layout.taps.is_empty()
+  desk.press("\r")
+  expect desk.screen.contains("Placed 4 of 5 taps.")
+  expect desk.state.cursor == Spot { face: :south, across: 10, up: 10 }
+  desk.press("r\r")
+  expect desk.screen.contains("None of the row's holes can be drilled.")
+}
+
+test "a row's count and its other end can be changed, but not its face" {
+  expect after("r]]\r").screen.contains("Placed 7 taps.")
+  expect after("r[[[[[[lll\t\r").state.survey.layout.taps_on(:south).size == 2
+  expect after("R[[\r").state.survey.layout.taps.map(tap => Int(tap.spot.up)) == [390, 200, 10]
+  expect after("rkk\x1b").state == after("").state
+}

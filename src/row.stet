@@ -1,0 +1,39 @@
+// Taps that are spread evenly along a straight line on one face.
+import ./layout { Layout }
+import ./tower { Offset, Spot }
+
+pub type Count = Int where it >= 2
+
+pub data Row { first: Spot, last: Spot, count: Count } where first.face == last.face
+
+// Returns the row's spots, with one at each end. Holes are on whole millimeters, so a very short
+// row has fewer than its count.
+pub fn Row.spots(self) -> List<Spot> {
+  reach = max((@last.across - @first.across).abs(), (@last.up - @first.up).abs())
+  gaps = min(@count - 1, reach)
+  if gaps == 0 { return [@first] }
+
+  List.filled_by(gaps + 1, i => Spot {
+    face: @first.face,
+    across: between(@first.across, @last.across, i, gaps),
+    up: between(@first.up, @last.up, i, gaps),
+  })
+}
+
+// Rounds from the nearer end, so that a row that's centered on its face is symmetric.
+fn between(from: Offset, to: Offset, step: Int, steps: Int) -> Offset {
+  (near, far, part) = if 2 * step <= steps { (from, to, step) } else { (to, from, steps - step) }
+  near + (far - near).sign() * ((2 * (far - near).abs() * part + steps) / (2 * steps))
+}
+
+// Places a tap at each of the row's spots that can be drilled, and returns how many that was.
+pub fn Row.place_on(self, edit layout: Layout) -> Int {
+  var placed = 0
+  for spot in @spots() {
+    if layout.obstacle_at(spot) is not none { continue }
+    _ = layout.place(spot)
+    placed += 1
+  }
+
+  placed
+}
