@@ -107,6 +107,18 @@ pub fn App.remove_tap(edit self) {
   })
 }
 
+pub fn App.begin_channel(edit self) {
+  tap = @selected() else return @complain(no_tap_here)
+  @mode = :filling(form.new_channel(tap))
+}
+
+pub fn App.renumber(edit self) {
+  @attempt((edit draft) => {
+    draft.renumber()
+    "Renumbered the channels face by face, from the top down."
+  })
+}
+
 fn App.complain(edit self, problem: Str) { @notice = :problem(problem) }
 
 // The row's other end starts opposite the cursor, since most rows are centered on their face.
@@ -188,8 +200,14 @@ pub fn App.submit(edit self) {
 fn App.carry_out(edit self, filled: Form) {
   tower = @survey.layout.tower
   match filled.purpose {
-    :setup =>
-      @set_up(Plan { ..@survey.layout.plan(), tower: filled.tower(), limits: filled.limits() })
+    :setup => @set_up(filled.applied_to(@survey.layout.plan()))
+    :channel(tap) => {
+      channel = filled.channel()
+      @apply((edit draft) => {
+        draft.change(tap.channel, Tap { ..tap, channel })
+        "Tap {tap.channel} is now tap {channel}."
+      })
+    }
     :rib(course) => {
       rib = filled.rib(course, tower)
       @apply((edit draft) => {

@@ -1,5 +1,5 @@
 // A few whole numbers that are typed in together.
-import ./layout { Plan, Limits }
+import ./layout { Channel, Limits, Plan, Scanners, Tap }
 import ./rib { Course, Rib }
 import ./tower { Length, Offset, Spot, Tower, max_length }
 
@@ -13,13 +13,15 @@ pub table Entry   | label: Str                | unit: Str {
   max_corner_area | "Largest corner patch"    | "mm²"
   corner_zone     | "Corner zone"             | "mm"
   min_spacing     | "Tap spacing inside"      | "mm"
+  ports           | "Ports on a scanner"      | ""
+  channel         | "Channel"                 | ""
   across          | "From the left edge"      | "mm"
   up              | "Above the base"          | "mm"
   center          | "Center"                  | "mm"
   thickness       | "Thickness"               | "mm"
 }
 
-pub type Purpose = setup | go_to | rib(Course)
+pub type Purpose = setup | go_to | rib(Course) | channel(Tap)
 
 pub data Field { entry: Entry, digits: Text }
 
@@ -53,6 +55,7 @@ pub fn setup(plan: Plan) -> Form {
       (:max_corner_area, limits.max_corner_area),
       (:corner_zone, limits.corner_zone),
       (:min_spacing, limits.min_spacing),
+      (:ports, plan.scanners.ports),
     ]),
   }
 }
@@ -73,6 +76,14 @@ pub fn new_rib(rib: Rib) -> Form {
       :floor => "Floor rib behind all four faces"
     },
     fields: fields([(:center, rib.center), (:thickness, rib.thickness)]),
+  }
+}
+
+pub fn new_channel(tap: Tap) -> Form {
+  Form {
+    purpose: :channel(tap),
+    title: "Connect tap {tap.channel} to another channel",
+    fields: fields([(:channel, tap.channel)]),
   }
 }
 
@@ -105,7 +116,7 @@ fn Form.length(self, entry: Entry) -> Length { @number(entry, 1, max_length) }
 
 fn Form.offset(self, entry: Entry) -> Offset { @number(entry, 0, max_length) }
 
-pub fn Form.tower(self) -> Tower {
+fn Form.tower(self) -> Tower {
   (width, depth, height) = (@length(:width), @length(:depth), @length(:height))
   (wall, clearance) = (@length(:wall), @length(:clearance))
   if 2 * (wall + clearance) > min(min(width, depth), height) {
@@ -115,7 +126,7 @@ pub fn Form.tower(self) -> Tower {
   Tower { width, depth, height, wall, clearance }
 }
 
-pub fn Form.limits(self) -> Limits {
+fn Form.limits(self) -> Limits {
   max_area = @number(:max_area, 1)
   Limits {
     max_area,
@@ -124,6 +135,18 @@ pub fn Form.limits(self) -> Limits {
     min_spacing: @offset(:min_spacing),
   }
 }
+
+// Returns the plan with the setup that this form has.
+pub fn Form.applied_to(self, take plan: Plan) -> Plan {
+  Plan {
+    ..plan,
+    tower: @tower(),
+    limits: @limits(),
+    scanners: Scanners { ports: @number(:ports, 1) },
+  }
+}
+
+pub fn Form.channel(self) -> Channel { @number(:channel, 1) }
 
 pub fn Form.rib(self, course: Course, tower: Tower) -> Rib {
   Rib { course, center: @number(:center, 0, course.span(tower)), thickness: @length(:thickness) }

@@ -6,6 +6,17 @@ import ./tower { Face, Offset, Spot, Tower }
 // A tap is known by its measuring channel.
 pub type Channel = Int where it >= 1
 
+// The pressure scanners are all alike. Channels run through the first one's ports, and then on.
+pub data Scanners { ports: Int = 64 } where ports >= 1
+
+// Returns the scanner and the port that a channel is, both counted from 1.
+pub fn Scanners.socket_of(self, channel: Channel) -> (Int, Int) {
+  // The channel can be worked out from its socket, so no two channels have the same one.
+  claim (result.0 - 1) * @ports + result.1 == channel and 1 <= result.1 <= @ports and result.0 >= 1
+
+  ((channel - 1) / @ports + 1, (channel - 1) % @ports + 1)
+}
+
 pub data Tap { spot: Spot, channel: Channel }
 
 pub type Area = Int where it >= 1  // in square millimeters
@@ -22,6 +33,7 @@ pub data Limits {
 pub type Layout {
   pub readonly tower: Tower,
   pub readonly limits: Limits,
+  pub readonly scanners: Scanners,
   pub readonly ribs: List<Rib>,
   pub readonly taps: List<Tap>,
 }
@@ -39,7 +51,7 @@ pub type Layout {
   }
 
 // A layout's parts, which nothing has checked against each other.
-pub data Plan { tower: Tower, limits: Limits, ribs: List<Rib>, taps: List<Tap> }
+pub data Plan { tower: Tower, limits: Limits, scanners: Scanners, ribs: List<Rib>, taps: List<Tap> }
 
 pub type Refusal =
   | near_edge
@@ -60,12 +72,16 @@ pub fn Refusal.message(self) -> Text {
   }
 }
 
-pub fn Layout.new(tower: Tower = Tower {}, limits: Limits = Limits {}) -> Layout {
-  Layout { tower, limits, ribs: [], taps: [] }
+pub fn Layout.new(
+  tower: Tower = Tower {},
+  limits: Limits = Limits {},
+  scanners: Scanners = Scanners {},
+) -> Layout {
+  Layout { tower, limits, scanners, ribs: [], taps: [] }
 }
 
 pub fn Layout.plan(self) -> Plan {
-  Plan { tower: @tower, limits: @limits, ribs: @ribs, taps: @taps }
+  Plan { tower: @tower, limits: @limits, scanners: @scanners, ribs: @ribs, taps: @taps }
 }
 
 // Fails if any rib or tap doesn't fit, so that none is ever dropped unnoticed.
@@ -74,7 +90,7 @@ pub fn Layout.from_plan(plan: Plan) -> Layout {
     result.taps.size == plan.taps.size and every tap in plan.taps { result.taps.has(tap) }
   }
 
-  var layout = Layout.new(plan.tower, plan.limits)
+  var layout = Layout.new(plan.tower, plan.limits, plan.scanners)
   for rib in plan.ribs { layout.add_rib(rib) }
   for tap in plan.taps {
     layout.add(tap) catch reason { fail Refusal.for_tap(tap.channel, reason) }
@@ -138,6 +154,25 @@ fn Layout.free_channel(self) -> Channel {
 // The other taps keep their channels, since their tubes may already be labeled.
 pub fn Layout.remove(edit self, channel: Channel) {
   if @taps.find_where(tap => tap.channel == channel) is some(at) { @taps.remove(at) }
+}
+
+// Gives the tap on this channel another spot or another channel.
+pub fn Layout.change(edit self, channel: Channel, changed: Tap) {
+  claim if fails { self == old self }
+  claim if succeeds { @taps.has(changed) }
+
+  var draft = copy self
+  draft.remove(channel)
+  draft.add(changed)
+  self = draft
+}
+
+// Gives out the channels again from 1, in reading order, so that neighbors share a scanner.
+pub fn Layout.renumber(edit self) {
+  claim @taps.size == old @taps.size
+  claim every i, tap in @taps { tap.spot == (old @taps)[i].spot and tap.channel == i + 1 }
+
+  @taps = List.filled_by(@taps.size, i => Tap { spot: @taps[i].spot, channel: i + 1 })
 }
 
 pub fn Layout.add_rib(edit self, rib: Rib) {

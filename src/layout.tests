@@ -70,3 +70,15 @@ test "a tower can't be made too short for its ribs" {
     tower: Tower { height: 99 },
   }) fails :rib_outside(_)
 }
+
+expect Scanners { ports: 16 }.socket_of(1) == (1, 1)
+expect Scanners { ports: 16 }.socket_of(16) == (1, 16)
+expect Scanners { ports: 16 }.socket_of(17) == (2, 1)
+
+test "a tap can take a free channel, or keep its own, but not take another's" {
+  var layout = layout_of([at(:south, 10, 10), at(:south, 20, 10)])
+  layout.change(1, Tap { spot: at(:south, 10, 10), channel: 9 })
+  layout.change(2, Tap { spot: at(:south, 5, 10), channel: 2 })
+  expect layout.change(2, Tap { spot: at(:south, 5, 10), channel: 9 }) fails :channel_taken(9)
+  expect channels(layout) == [2, 9]
+}

@@ -54,6 +54,8 @@ fn browsing_keys(edit state: App) {
   if ui.is_pressed(:char('r'), help: "row") { state.begin_row(is_upright: false) }
   if ui.is_pressed(:char('R')) { state.begin_row(is_upright: true) }
   if ui.is_pressed(:char('x'), help: "remove") or ui.is_pressed(:delete) { state.remove_tap() }
+  if ui.is_pressed(:char('c'), help: "channel") { state.begin_channel() }
+  if ui.is_pressed(:char('N')) { state.renumber() }
   if ui.is_pressed(:char('v'), help: "upright") { state.begin_rib(:upright(state.cursor.face)) }
   if ui.is_pressed(:char('f'), help: "floor") { state.begin_rib(:floor) }
   if ui.is_pressed(:char('X')) { state.remove_rib() }
@@ -84,6 +86,7 @@ fn heading(state: App) -> List<Run> {
     Run { text: "{too_large} too large", style: if too_large > 0 { alarm } else { Style {} } },
     Run { text: " · " },
     Run { text: "{crowded} too close", style: if crowded > 0 { caution } else { Style {} } },
+    Run { text: " · {state.sheet().scale} mm/column", style: Style { dim: true } },
   ]
 }
 
@@ -94,16 +97,19 @@ fn cursor_line(state: App) -> Text {
     return "{position} · {rib.name()} is {rib.thickness} mm thick"
   }
 
-  "{position} · a column is {state.sheet().scale} mm"
+  position
 }
 
 fn tap_line(state: App) -> List<Run> {
   tap = state.selected() else return [Run { text: "This face has no taps." }]
   patch = state.survey.patch_of(tap)
+  (scanner, socket) = state.survey.layout.scanners.socket_of(tap.channel)
   verdict = if patch.is_too_large() { "over" } else { "within" }
   limit = if patch.is_near_corner { "corner limit" } else { "limit" }
   [
-    Run { text: "Tap {tap.channel} at {tap.spot.across}, {tap.spot.up} · " },
+    Run {
+      text: "Tap {tap.channel} (port {scanner}:{socket}) at {tap.spot.across}, {tap.spot.up} · ",
+    },
     Run {
       text: "{patch.area} mm², {verdict} the {limit} of {patch.max_area}",
       style: if patch.is_too_large() { alarm } else { Style {} },

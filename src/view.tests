@@ -53,7 +53,7 @@ test "t places a tap, and x removes the nearest one on the face" {
   var desk = after("tllt")
   expect desk.screen.contains("│●·◉·") and desk.screen.contains("Placed tap 2.")
   desk.press("llx")
-  expect desk.screen.contains("│◉···+·") and desk.screen.contains("Tap 1 at 5, 10")
+  expect desk.screen.contains("│◉···+·") and desk.screen.contains("Tap 1 (port 1:1) at 5, 10")
   desk.press("\tx")
   expect desk.screen.contains("There's no tap on this face.")
     and desk.state.survey.layout.taps.size == 1
@@ -71,9 +71,9 @@ test "patches are outlined, and dotted only if they're too large" {
   desk.press("ltlllltllllllt")
   expect desk.screen.contains("│ ●▕  ● ▕···◉·······│")
   expect desk.screen.contains("3 taps · 1 too large")
-  expect desk.screen.contains("Tap 3 at 60, 10 · 1100 mm², over the corner limit of 600")
+  expect desk.screen.contains("Tap 3 (port 1:3) at 60, 10 · 1100 mm², over the corner limit of 600")
   desk.press("hhhhh")
-  expect desk.screen.contains("Tap 2 at 30, 10 · 500 mm², within the limit of 1200")
+  expect desk.screen.contains("Tap 2 (port 1:2) at 30, 10 · 500 mm², within the limit of 1200")
 }
 
 test "the corner zones are marked along the base" {
@@ -99,7 +99,8 @@ test "s changes the tower and its limits, and keeps the taps" {
   expect layout.tower == Tower { width: 200, depth: 150, height: 900, wall: 4, clearance: 1 }
   expect layout.limits
     == Limits { max_area: 5000, max_corner_area: 2500, corner_zone: 20, min_spacing: 12 }
-  expect desk.screen.contains("Tap 1 at 10, 10 · 180000 mm²") and desk.screen.contains("West")
+  expect desk.screen.contains("Tap 1 (port 1:1) at 10, 10 · 180000 mm²")
+    and desk.screen.contains("West")
 }
 
 test "a setup that's refused says why, and changes nothing" {
@@ -150,4 +151,15 @@ test "a row's count and its other end can be changed, but not its face" {
   expect after("r[[[[[[lll\t\r").state.survey.layout.taps_on(:south).size == 2
   expect after("R[[\r").state.survey.layout.taps.map(tap => Int(tap.spot.up)) == [390, 200, 10]
   expect after("rkk\x1b").state == after("").state
+}
+
+test "c connects a tap to a free channel, and N renumbers them all" {
+  var desk = after("tkkktc1\r")
+  expect desk.screen.contains("channel 1 is in use")
+  desk.press("30\r")
+  expect desk.screen.contains("Tap 130 (port 3:2) at 5, 40")
+  desk.press("s\x1b[A16\r")
+  expect desk.screen.contains("Tap 130 (port 9:2) at 5, 40")
+  desk.press("N")
+  expect desk.screen.contains("Tap 1 (port 1:1) at 5, 40")
 }
