@@ -1,6 +1,6 @@
 // The state of the editor, and what the technician can do to it. There are no ports here.
 import ./form { Form, Invalid }
-import ./layout { Layout, Plan, Refusal, Tap }
+import ./layout { Layout, Refusal, Tap }
 import ./rib { Course, Rib }
 import ./row { Row }
 import ./sheet { Sheet }
@@ -16,12 +16,14 @@ const no_tap_here = "There's no tap on this face."
 pub type Notice = done(Text) | problem(Text)
 
 // While a row is being laid, the cursor is its other end.
-pub type Mode = browsing | filling(Form) | laying_row(first: Spot)
+pub type Mode = browsing | filling(Form) | laying_row(first: Spot) | moving(Tap)
 
 pub data App {
   survey: Survey,
   cursor: Spot,
   zoom: Size,
+  past: List<Frozen<Layout>> = [],
+  undone: List<Frozen<Layout>> = [],
   mode: Mode = :browsing,
   row_count: row.Count = 5,
   notice: Notice? = none,
@@ -77,15 +79,42 @@ pub fn App.zoom_out(edit self, steps: Int) {
 }
 
 // The tap that the keys act on.
-pub fn App.selected(self) -> Tap? { @survey.layout.tap_near(@cursor) }
+pub fn App.selected(self) -> Tap? {
+  if @mode is :moving(tap) { tap } else { @survey.layout.tap_near(@cursor) }
+}
 
 // Every edit of the layout goes through here. `change` edits a draft and says what it did, and the
 // draft is dropped if it's refused.
 fn App.apply<E>(edit self, change: fn(edit Layout) -> Text fails E) {
   var draft = copy @survey.layout
   report = change(edit draft)
-  @survey = Survey(draft)
   @notice = :done(report)
+  if draft == @survey.layout { return }
+
+  @past.push(Frozen.of(@survey.layout))
+  @undone.clear()
+  @show(draft)
+}
+
+pub fn App.undo(edit self) {
+  earlier = @past.pop() else return @complain("There's nothing to undo.")
+  @undone.push(Frozen.of(@survey.layout))
+  @show(earlier)
+}
+
+pub fn App.redo(edit self) {
+  later = @undone.pop() else return @complain("There's nothing to redo.")
+  @past.push(Frozen.of(@survey.layout))
+  @show(later)
+}
+
+fn App.show(edit self, layout: Layout) {
+  is_same_tower = layout.tower == @survey.layout.tower
+  @survey = Survey(layout)
+  if is_same_tower { return }
+
+  @zoom = sheet.zoom_to_fit(layout.tower, usual_columns)
+  @go_near(@cursor.face, @cursor.across, @cursor.up)
 }
 
 fn App.attempt(edit self, change: fn(edit Layout) -> Text fails Refusal) {
@@ -105,6 +134,25 @@ pub fn App.remove_tap(edit self) {
     draft.remove(tap.channel)
     "Removed tap {tap.channel}."
   })
+}
+
+pub fn App.pick_up(edit self) {
+  tap = @selected() else return @complain(no_tap_here)
+  (@mode, @cursor) = (:moving(tap), tap.spot)
+}
+
+// If the tap can't go here, it's still being moved.
+pub fn App.put_down(edit self) {
+  :moving(tap) = @mode else return
+  moved = Tap { ..tap, spot: @cursor }
+  @apply((edit draft) => {
+    draft.change(tap.channel, moved)
+    "Moved tap {tap.channel}."
+  }) catch refusal {
+    return @complain(explain(refusal))
+  }
+
+  @mode = :browsing
 }
 
 pub fn App.begin_channel(edit self) {
@@ -200,7 +248,13 @@ pub fn App.submit(edit self) {
 fn App.carry_out(edit self, filled: Form) {
   tower = @survey.layout.tower
   match filled.purpose {
-    :setup => @set_up(filled.applied_to(@survey.layout.plan()))
+    :setup => {
+      plan = filled.applied_to(@survey.layout.plan())
+      @apply((edit draft) => {
+        draft = Layout.from_plan(plan)
+        "Changed the setup."
+      })
+    }
     :channel(tap) => {
       channel = filled.channel()
       @apply((edit draft) => {
@@ -221,19 +275,4 @@ fn App.carry_out(edit self, filled: Form) {
       up: filled.number(:up, 1, tower.height - 1),
     }
   }
-}
-
-fn App.set_up(edit self, plan: Plan) {
-  before = @survey.layout.tower
-  @apply((edit draft) => {
-    draft = Layout.from_plan(plan)
-    "Changed the setup."
-  })
-
-  if plan.tower != before { @fit_to_tower() }
-}
-
-fn App.fit_to_tower(edit self) {
-  @zoom = sheet.zoom_to_fit(@survey.layout.tower, usual_columns)
-  @go_near(@cursor.face, @cursor.across, @cursor.up)
 }

@@ -75,6 +75,10 @@ pub fn draw(edit frame: Frame, state: App) {
   if state.pending_row() is some(pending) {
     draw_proposed(edit frame, window, state, pending.spots())
   }
+
+  if state.mode is :moving(tap) and tap.spot != state.cursor {
+    draw_proposed(edit frame, window, state, [state.cursor])
+  }
 }
 
 // Shows where holes would go, and which of them can't be drilled.

@@ -45,6 +45,7 @@ pub fn show(edit state: App) {
     :browsing => browsing_keys(edit state)
     :filling(_) => form_dialog(edit state)
     :laying_row(_) => row_keys(edit state)
+    :moving(_) => moving_keys(edit state)
   }
 }
 
@@ -54,6 +55,9 @@ fn browsing_keys(edit state: App) {
   if ui.is_pressed(:char('r'), help: "row") { state.begin_row(is_upright: false) }
   if ui.is_pressed(:char('R')) { state.begin_row(is_upright: true) }
   if ui.is_pressed(:char('x'), help: "remove") or ui.is_pressed(:delete) { state.remove_tap() }
+  if ui.is_pressed(:char('m'), help: "move") { state.pick_up() }
+  if ui.is_pressed(:char('u'), help: "undo") { state.undo() }
+  if ui.is_pressed(:char('U')) { state.redo() }
   if ui.is_pressed(:char('c'), help: "channel") { state.begin_channel() }
   if ui.is_pressed(:char('N')) { state.renumber() }
   if ui.is_pressed(:char('v'), help: "upright") { state.begin_rib(:upright(state.cursor.face)) }
@@ -73,6 +77,12 @@ fn row_keys(edit state: App) {
   if ui.is_pressed(:char(']'), help: "more") { state.change_row_count(1) }
   if ui.is_pressed(:enter, help: "place the row") { state.place_row() }
   if ui.is_pressed(:escape, help: "cancel") { state.leave_row() }
+}
+
+fn moving_keys(edit state: App) {
+  cursor_keys(edit state)
+  if ui.is_pressed(:enter, help: "move the tap here") { state.put_down() }
+  if ui.is_pressed(:escape, help: "cancel") { state.mode = :browsing }
 }
 
 fn heading(state: App) -> List<Run> {

@@ -163,3 +163,23 @@ test "c connects a tap to a free channel, and N renumbers them all" {
   desk.press("N")
   expect desk.screen.contains("Tap 1 (port 1:1) at 5, 40")
 }
+
+test "m moves a tap, even to another face, and it keeps its channel" {
+  var desk = after("tllltm\tjJJJJJJ\r")
+  expect desk.screen.contains("too near the edge") and desk.screen.contains("×   ")
+  desk.press("k\r")
+  expect desk.screen.contains("Moved tap 2.") and desk.screen.contains("Tap 2 (port 1:2) at 20, 20")
+  expect desk.state.survey.layout.taps_on(:east).size == 1
+  expect after("tmlll\x1b").state.survey == after("t").state.survey
+}
+
+test "u undoes a whole edit at a time, and U redoes it until there's a new one" {
+  expect after("tkkr\ru").state.survey == after("t").state.survey
+  expect after("tkkr\ruuUU").state.survey == after("tkkr\r").state.survey
+  expect after("tulltU").screen.contains("There's nothing to redo.")
+  expect after("ttm\ruu").screen.contains("There's nothing to undo.")
+}
+
+test "undoing a larger tower brings the cursor back onto the wall" {
+  expect after("s500\rg450\ru").state.cursor.across == 99
+}
