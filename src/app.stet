@@ -27,6 +27,7 @@ pub data App {
   mode: Mode = :browsing,
   row_count: row.Count = 5,
   notice: Notice? = none,
+  save_problem: Text? = none,
 }
 
 pub fn App.new(take layout: Layout) -> App {

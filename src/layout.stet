@@ -1,5 +1,6 @@
 // The ribs and taps of one tower. Every change goes through this module, which refuses a tap that
 // can't be drilled or measured.
+import json { Json }
 import ./rib { Rib }
 import ./tower { Face, Offset, Spot, Tower }
 
@@ -52,6 +53,7 @@ pub type Layout {
 
 // A layout's parts, which nothing has checked against each other.
 pub data Plan { tower: Tower, limits: Limits, scanners: Scanners, ribs: List<Rib>, taps: List<Tap> }
+pub Plan is Json { is_saved = true }
 
 pub type Refusal =
   | near_edge

@@ -1,29 +1,47 @@
-// taplayout
+// taplayout LAYOUT
 //
 // Lays out pressure taps on the unfolded faces of a wind tunnel model.
 import cli
 import io
 import screen_io { ScreenIo }
+import system
 import terminal
 import extra/term_ui as ui
 import ./app { App }
 import ./layout { Layout }
+import ./storage { Storage }
 import ./view
 
-// Lays out pressure taps on a model tower.
-data Options is cli.Cli {}
+// Lays out pressure taps on a model tower. The work is kept in LAYOUT, which is created if it's
+// missing.
+data Options { layout: cli.File }
+
+Options is cli.Cli { layout as "LAYOUT" }
 
 // How long the program has to finish after a signal such as SIGTERM.
 const time_to_stop = 5s
+const save_delay = 250ms
+
+data State { app: App, storage: Storage }
+
+// A save that fails is shown until one succeeds, and the work goes on meanwhile.
+fn autosave(edit state: State, path: Path) {
+  layout = state.app.survey.layout
+  if state.storage.is_behind(layout) and ui.every("save", save_delay) {
+    state.storage.save(path, layout) catch e { state.app.save_problem = "{e}" }
+  }
+
+  if not state.storage.is_behind(state.app.survey.layout) { state.app.save_problem = none }
+}
 
 // Takes over the terminal, runs the view until it ends, and then puts the terminal back.
-fn run_on_screen(edit app: App) -> ui.Ending {
+fn run_on_screen(edit state: State, path: Path) -> ui.Ending {
+  options = ui.Options { uses_mouse: false, uses_alt: false }
   (ending, received) = terminal.full_screen(time_to_stop, screen => with ScreenIo = screen.io() {
-    ui.run(
-      edit app,
-      ui.Options { uses_mouse: false },
-      (edit draft, edit provider) => with ui.View = edit provider { view.show(edit draft) },
-    )
+    ui.run(edit state, options, (edit draft, edit provider) => with ui.View = edit provider {
+      view.show(edit draft.app)
+      autosave(edit draft, path)
+    })
   })
 
   // If a signal stopped the program, it exits by that signal once main has returned.
@@ -32,10 +50,21 @@ fn run_on_screen(edit app: App) -> ui.Ending {
 }
 
 fn main() -> u8 {
-  _ = cli.read<Options>("taplayout") catch e { return cli.report(e) }
-  var app = App.new(Layout.new())
-  ending = run_on_screen(edit app) catch e {
+  options = cli.read<Options>("taplayout") catch e { return cli.report(e) }
+  path = options.layout.path()
+  opened = Storage.open(path) catch e {
+    return io.report(1, "taplayout: can't open the layout: {system.unquoted_line(e.message)}")
+  }
+
+  var state = State { app: App.new(opened.saved else Layout.new()), storage: opened }
+  ending = run_on_screen(edit state, path) catch e {
     return io.report(1, "taplayout: can't use the terminal: {e}")
+  }
+
+  layout = state.app.survey.layout
+  state.storage.save(path, layout) catch e {
+    Console.print(storage.to_json(layout))
+    return io.report(1, "taplayout: can't save the layout, so it's printed above: {e}")
   }
 
   match ending {

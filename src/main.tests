@@ -1,38 +1,142 @@
-// These tests run the real main on a fake terminal. Time is simulated, so waiting takes no time.
+// These tests run the real main on a simulated machine, where waiting takes no time.
+import json
 import sockets { FakeSignals }
-import system { FakeEnv, FakeLog, FakeStdin, FakeStdout }
+import system { FakeDisk, FakeEnv, FakeLog, FakeStdin, FakeStdout }
+import tasks
 import unix { FakeTerminal }
+import extra/tui
+import server/scenarios {
+  HostProcess, becomes_true, main_host, read_file, run_command, start_command, write_file,
+}
+import ./layout { Plan }
 
-with Env = FakeEnv.new(),
-  Log = FakeLog.new(),
-  Signals = FakeSignals.new(),
-  Stdin = FakeStdin { input: [], stays_open: true },
-  Stdout, Console = FakeStdout.new(),
-  Terminal = FakeTerminal.new()
+const arguments = "tower.json"
 
-test "q quits, and the terminal is put back" {
-  // If the q were lost, the program would rightly keep running.
-  run_as_written()
-  Stdin.after(1s, "+")
-  Stdin.after(2s, "q")
+fn on_machine(scene: fn()) { scenarios.run(main, autostart: false, scene) }
+
+fn screen(editor: HostProcess) -> Text {
+  var pane = tui.Pane.new(80, 24, 0)
+  _ = pane.push(editor.terminal_output().bytes)
+  pane.frame(0).text()
+}
+
+// Types the keys, and waits for the screen to show the text.
+fn press(editor: HostProcess, keys: Str, expected: Str) {
+  editor.type_text(keys)
+  expect becomes_true(2s, () => screen(editor).contains(expected))
+}
+
+fn start() -> HostProcess {
+  editor = start_command(arguments, has_terminal: true)
+  press(editor, "", "South")
+  editor
+}
+
+// Types the keys, and returns the exit code.
+fn finish(editor: HostProcess, keys: Str = "q") -> Int? {
+  editor.type_text(keys)
+  editor.wait_for_exit(2s)
+}
+
+fn saved_taps() -> Int? {
+  plan = try json.try_decode<Plan>(try read_file("tower.json"))
+  plan.taps.size
+}
+
+test "the work is there the next time, even if q comes right after an edit" with scenarios {
+  on_machine(() => {
+    expect finish(start(), "s120\rf200\rr\rq") == 0
+    press(start(), "", "120 × 70 × 400 mm · 5 taps")
+  })
+}
+
+test "Ctrl-C saves the work, but isn't a success" with scenarios {
+  on_machine(() => { expect finish(start(), "t\x03") == 130 and saved_taps() == 1 })
+}
+
+test "SIGTERM saves the work" with scenarios {
+  on_machine(() => {
+    editor = start()
+    press(editor, "t", "1 tap")
+    editor.signal(:term)
+    _ = editor.wait_for_exit(2s)
+    expect saved_taps() == 1
+  })
+}
+
+test "a kill loses only the last moment's work" with scenarios {
+  on_machine(() => {
+    editor = start()
+    press(editor, "r\r", "5 taps")
+    _ = tasks.sleep(1s)
+    editor.signal(:kill)
+    expect saved_taps() == 5
+  })
+}
+
+test "two editors on one file don't overwrite each other" with scenarios {
+  on_machine(() => {
+    expect finish(start()) == 0
+    (first, second) = (start(), start())
+    press(first, "r\r", "5 taps")
+    expect becomes_true(1s, () => saved_taps() == 5)
+    press(second, "t", "NOT SAVED")
+    expect finish(second) == 1 and second.terminal_output().contains(`"channel": 1`)
+    expect finish(first) == 0 and saved_taps() == 5
+  })
+}
+
+test "a full disk is reported, and the work is saved once there's room" with scenarios {
+  on_machine(() => {
+    editor = start()
+    main_host().edit_disk(disk => disk.free_bytes = 0)
+    press(editor, "t", "NOT SAVED")
+    main_host().edit_disk(disk => disk.free_bytes = 1 << 30)
+    press(editor, "", "1 tap ·")
+    expect saved_taps() == 1
+  })
+}
+
+test "a file that breaks a rule is refused, and left alone" with scenarios {
+  (from, to, reason) = each(
+    (`"channel": 2`, `"channel": 1`, "channel 1 is in use"),
+    (`"across": 28`, `"across": 5`, "tap 1 is already there"),
+    (`"center": 200`, `"center": 10`, "would hit the floor rib"),
+    (`"width": 100`, `"width": 0`, "tower.width"),
+    (`"width": 100`, `"width": 9`, "no room for a tap"),
+    ("}", "", "can't open the layout"),
+    (`"width"`, `"widht"`, "widht"),
+  )
+  on_machine(() => {
+    expect finish(start(), "f200\rr\rq") == 0
+    damaged = (read_file("tower.json") else panic("it was saved")).replace(from, to)
+    write_file("tower.json", damaged)
+    outcome = run_command(arguments)
+    expect outcome.exit_code == 1 and outcome.stderr.contains(reason)
+    expect read_file("tower.json") == damaged
+  })
+}
+
+test "it says so if there's no terminal" with scenarios {
+  on_machine(() => {
+    outcome = run_command(arguments)
+    expect outcome.exit_code == 1 and outcome.stderr.contains("can't use the terminal")
+  })
+}
+
+test "the terminal is put back after q, and after SIGTERM"
+    with Env = FakeEnv { vars: Map(), arguments: ["tower.json"] },
+      Fs, Disk, FileInfo, FileControl = FakeDisk.new(),
+      Log = FakeLog.new(),
+      Signals = FakeSignals.new(),
+      Stdin = FakeStdin { input: [], stays_open: true },
+      Stdout, Console = FakeStdout.new(),
+      Terminal = FakeTerminal.new() {
+  run_as_written()  // If the q or the signal were lost, the program would rightly keep running.
+  Stdin.after(1s, "q")
   expect main() == 0 and Terminal.mode is :normal
-  expect Stdout.out.contains("South")
-}
 
-test "Ctrl-C isn't a success" {
-  run_as_written()
-  Stdin.after(1s, "\x03")
-  expect main() == 130
-}
-
-test "the terminal is put back after SIGTERM" {
-  run_as_written()  // If the signal were lost, the program would rightly keep running.
   Signals.after(1s, :term)
   _ = main()
   expect Terminal.mode is :normal and Signals.exit_signal == :term
-}
-
-test "it says so if there's no terminal" {
-  Terminal.attached = false
-  expect main() == 1 and Log.lines.any(line => line.contains("can't use the terminal"))
 }

@@ -86,6 +86,10 @@ fn moving_keys(edit state: App) {
 }
 
 fn heading(state: App) -> List<Run> {
+  if state.save_problem is some(problem) {
+    return [Run { text: "NOT SAVED: {problem}", style: alarm }]
+  }
+
   tower = state.survey.layout.tower
   patches = state.survey.patches()
   too_large = patches.count(patch => patch.is_too_large())
