@@ -28,6 +28,7 @@ pub data App {
   row_count: row.Count = 5,
   notice: Notice? = none,
   save_problem: Text? = none,
+  wants_export: Bool = false,  // main writes the file, and clears this
 }
 
 pub fn App.new(take layout: Layout) -> App {
@@ -168,7 +169,18 @@ pub fn App.renumber(edit self) {
   })
 }
 
-fn App.complain(edit self, problem: Str) { @notice = :problem(problem) }
+pub fn App.report_export(edit self) {
+  patches = @survey.patches()
+  exported = "Exported {patches.size.with_noun("tap", "taps")}"
+  flagged = patches.count(patch => patch.is_flagged())
+  @notice = if flagged == 0 {
+    :done("{exported}.")
+  } else {
+    :problem("{exported}, with {flagged} flagged.")
+  }
+}
+
+pub fn App.complain(edit self, problem: Str) { @notice = :problem(problem) }
 
 // The row's other end starts opposite the cursor, since most rows are centered on their face.
 pub fn App.begin_row(edit self, is_upright: Bool) {

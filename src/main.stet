@@ -1,4 +1,4 @@
-// taplayout LAYOUT
+// taplayout LAYOUT SCHEDULE
 //
 // Lays out pressure taps on the unfolded faces of a wind tunnel model.
 import cli
@@ -9,14 +9,15 @@ import terminal
 import extra/term_ui as ui
 import ./app { App }
 import ./layout { Layout }
+import ./schedule
 import ./storage { Storage }
 import ./view
 
 // Lays out pressure taps on a model tower. The work is kept in LAYOUT, which is created if it's
-// missing.
-data Options { layout: cli.File }
+// missing. The e key exports the taps to SCHEDULE, as CSV.
+data Options { layout: cli.File, schedule: cli.File }
 
-Options is cli.Cli { layout as "LAYOUT" }
+Options is cli.Cli { layout as "LAYOUT", schedule as "SCHEDULE" }
 
 // How long the program has to finish after a signal such as SIGTERM.
 const time_to_stop = 5s
@@ -34,13 +35,27 @@ fn autosave(edit state: State, path: Path) {
   if not state.storage.is_behind(state.app.survey.layout) { state.app.save_problem = none }
 }
 
+fn export_if_wanted(edit editor: App, path: Path) {
+  if not replace(edit editor.wants_export, false) { return }
+  schedule.export(editor.survey, path) catch e {
+    return editor.complain(match e {
+      io.Error(reason) => "Not exported: {reason}"
+      schedule.NotASchedule(_) =>
+        "Not exported: the file already holds something that isn't a schedule."
+    })
+  }
+
+  editor.report_export()
+}
+
 // Takes over the terminal, runs the view until it ends, and then puts the terminal back.
-fn run_on_screen(edit state: State, path: Path) -> ui.Ending {
+fn run_on_screen(edit state: State, layout_path: Path, schedule_path: Path) -> ui.Ending {
   options = ui.Options { uses_mouse: false, uses_alt: false }
   (ending, received) = terminal.full_screen(time_to_stop, screen => with ScreenIo = screen.io() {
     ui.run(edit state, options, (edit draft, edit provider) => with ui.View = edit provider {
       view.show(edit draft.app)
-      autosave(edit draft, path)
+      autosave(edit draft, layout_path)
+      export_if_wanted(edit draft.app, schedule_path)
     })
   })
 
@@ -57,7 +72,7 @@ fn main() -> u8 {
   }
 
   var state = State { app: App.new(opened.saved else Layout.new()), storage: opened }
-  ending = run_on_screen(edit state, path) catch e {
+  ending = run_on_screen(edit state, path, options.schedule.path()) catch e {
     return io.report(1, "taplayout: can't use the terminal: {e}")
   }
 

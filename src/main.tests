@@ -10,7 +10,7 @@ import server/scenarios {
 }
 import ./layout { Plan }
 
-const arguments = "tower.json"
+const arguments = "tower.json taps.csv"
 
 fn on_machine(scene: fn()) { scenarios.run(main, autostart: false, scene) }
 
@@ -117,6 +117,38 @@ test "a file that breaks a rule is refused, and left alone" with scenarios {
   })
 }
 
+test "e exports the schedule, and replaces it the next time" with scenarios {
+  on_machine(() => {
+    editor = start()
+    press(editor, "te", "Exported 1 tap, with 1 flagged.")
+    press(editor, "s\t\t\t\t\t40000\t40000\rllte", "Exported 2 taps.")
+    lines = (read_file("taps.csv") else panic("it was exported")).lines().map(line => "{line}")
+    expect lines[1..] == [
+      "1,1,1,south,5,10,5,0,10,4000,40000,true,false,",
+      "2,1,2,south,15,10,15,0,10,36000,40000,true,false,",
+    ]
+  })
+}
+
+test "an export doesn't replace a layout that was named by mistake" with scenarios {
+  on_machine(() => {
+    expect finish(start(), "tq") == 0
+    editor = start_command(each("taps.csv tower.json", "tower.json tower.json"), has_terminal: true)
+    press(editor, "", "South")
+    press(editor, "e", "isn't a schedule")
+    expect finish(editor) == 0 and saved_taps() == 1
+  })
+}
+
+test "an export that fails says so" with scenarios {
+  on_machine(() => {
+    editor = start()
+    main_host().edit_disk(disk => disk.free_bytes = 0)
+    press(editor, "e", "Not exported")
+    expect read_file("taps.csv") is none
+  })
+}
+
 test "it says so if there's no terminal" with scenarios {
   on_machine(() => {
     outcome = run_command(arguments)
@@ -125,7 +157,7 @@ test "it says so if there's no terminal" with scenarios {
 }
 
 test "the terminal is put back after q, and after SIGTERM"
-    with Env = FakeEnv { vars: Map(), arguments: ["tower.json"] },
+    with Env = FakeEnv { vars: Map(), arguments: ["tower.json", "taps.csv"] },
       Fs, Disk, FileInfo, FileControl = FakeDisk.new(),
       Log = FakeLog.new(),
       Signals = FakeSignals.new(),

@@ -68,6 +68,7 @@ fn browsing_keys(edit state: App) {
     state.mode = :filling(form.setup(state.survey.layout.plan()))
   }
 
+  if ui.is_pressed(:char('e'), help: "export") { state.wants_export = true }
   if ui.is_pressed(:char('q'), help: "quit") { ui.quit() }
 }
 
