@@ -16,7 +16,7 @@ const no_tap_here = "There's no tap on this face."
 pub type Notice = done(Text) | problem(Text)
 
 // While a row is being laid, the cursor is its other end.
-pub type Mode = browsing | filling(Form) | laying_row(first: Spot) | moving(Tap)
+pub type Mode = browsing | filling(Form) | laying_row(first: Spot) | moving(Tap) | reading_help
 
 pub data App {
   survey: Survey,
@@ -167,6 +167,16 @@ pub fn App.renumber(edit self) {
     draft.renumber()
     "Renumbered the channels face by face, from the top down."
   })
+}
+
+// Goes on from the selected tap in reading order, and then from the start.
+pub fn App.go_to_flagged(edit self) {
+  patches = @survey.patches()
+  selected = @selected()
+  start = patches.find_where(patch => patch.tap == selected).map(at => at + 1) else 0
+  next = patches[start..].first_where(patch => patch.is_flagged())
+    else patches.first_where(patch => patch.is_flagged())
+  if next is some(patch) { @cursor = patch.tap.spot } else { @notice = :done("No tap is flagged.") }
 }
 
 pub fn App.report_export(edit self) {

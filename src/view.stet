@@ -20,6 +20,23 @@ const directions = [
   Direction { arrow: :right, letter: 'l', capital: 'L', across: 1, up: 0 },
 ]
 
+const help = """
+  arrows, h j k l    move the cursor        t, Space   place a tap
+  with Shift         move it by 1 mm        r, R       row across, or up
+  PgUp, PgDn         move it by 10 rows     m          move the tap
+  Tab, Shift-Tab     turn to a face         x, Delete  remove the tap
+  g                  go to an exact point   c          change its channel
+  n                  next flagged tap       N          renumber all channels
+  + -                zoom in or out         v, f       upright or floor rib
+  s                  tower and limits       X          remove the rib
+  e                  export the schedule    u, U       undo or redo
+  q                  save and quit
+
+  ●  a tap                        ◉  the tap that the keys act on
+  !  too close to another tap     ·  a patch that's too large (red)
+  ║  a rib                        ━  a corner zone
+  """
+
 // This runs several times for each key, so the state changes only inside a handler.
 pub fn show(edit state: App) {
   ui.styled_text(heading(state), wraps: false)
@@ -46,6 +63,7 @@ pub fn show(edit state: App) {
     :filling(_) => form_dialog(edit state)
     :laying_row(_) => row_keys(edit state)
     :moving(_) => moving_keys(edit state)
+    :reading_help => help_dialog(edit state)
   }
 }
 
@@ -55,20 +73,22 @@ fn browsing_keys(edit state: App) {
   if ui.is_pressed(:char('r'), help: "row") { state.begin_row(is_upright: false) }
   if ui.is_pressed(:char('R')) { state.begin_row(is_upright: true) }
   if ui.is_pressed(:char('x'), help: "remove") or ui.is_pressed(:delete) { state.remove_tap() }
-  if ui.is_pressed(:char('m'), help: "move") { state.pick_up() }
+  if ui.is_pressed(:char('m')) { state.pick_up() }
   if ui.is_pressed(:char('u'), help: "undo") { state.undo() }
   if ui.is_pressed(:char('U')) { state.redo() }
-  if ui.is_pressed(:char('c'), help: "channel") { state.begin_channel() }
+  if ui.is_pressed(:char('c')) { state.begin_channel() }
   if ui.is_pressed(:char('N')) { state.renumber() }
-  if ui.is_pressed(:char('v'), help: "upright") { state.begin_rib(:upright(state.cursor.face)) }
-  if ui.is_pressed(:char('f'), help: "floor") { state.begin_rib(:floor) }
+  if ui.is_pressed(:char('v')) { state.begin_rib(:upright(state.cursor.face)) }
+  if ui.is_pressed(:char('f')) { state.begin_rib(:floor) }
   if ui.is_pressed(:char('X')) { state.remove_rib() }
-  if ui.is_pressed(:char('g'), help: "go to") { state.mode = :filling(form.go_to(state.cursor)) }
+  if ui.is_pressed(:char('g')) { state.mode = :filling(form.go_to(state.cursor)) }
+  if ui.is_pressed(:char('n')) { state.go_to_flagged() }
   if ui.is_pressed(:char('s'), help: "setup") {
     state.mode = :filling(form.setup(state.survey.layout.plan()))
   }
 
   if ui.is_pressed(:char('e'), help: "export") { state.wants_export = true }
+  if ui.is_pressed(:char('?'), help: "all keys") { state.mode = :reading_help }
   if ui.is_pressed(:char('q'), help: "quit") { ui.quit() }
 }
 
@@ -143,6 +163,8 @@ fn crowding_line(state: App) -> Text {
 
 fn notice_line(state: App) {
   match state.notice {
+    // A dialog lists its own keys.
+    none if state.mode is :filling(_) | :reading_help => ui.label("")
     none => ui.key_help()
     some(:done(text)) => ui.label(text, style: Style { color: :green })
     some(:problem(text)) => ui.label(text, style: alarm)
@@ -166,6 +188,21 @@ fn cursor_keys(edit state: App) {
   if ui.is_pressed(:tab, mods: :shift) { state.turn_to(state.cursor.face.previous) }
   if ui.is_pressed(:char('+')) or ui.is_pressed(:char('=')) { state.zoom_out(-1) }
   if ui.is_pressed(:char('-')) { state.zoom_out(1) }
+}
+
+fn help_dialog(edit state: App) {
+  ui.dialog("help", "Keys and marks", width: :fixed(78), gap: 1, () => {
+    ui.column(() => {
+      for line in help.lines() { ui.label(line) }
+    })
+
+    ui.key_help()
+    if ui.is_pressed(:escape, help: "close")
+        or ui.is_pressed(:char('?'))
+        or ui.is_pressed(:char('q')) {
+      state.mode = :browsing
+    }
+  })
 }
 
 fn form_dialog(edit state: App) {

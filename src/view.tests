@@ -1,6 +1,6 @@
 // A Session runs the view with no terminal.
 import ./layout { Layout, Limits }
-import ./tower { Spot, Tower }
+import ./tower { Face, Spot, Tower }
 
 // The editor, and the terminal that it's on.
 type Desk { state: App, session: ui.Session, screen: Text = "" }
@@ -182,4 +182,44 @@ test "u undoes a whole edit at a time, and U redoes it until there's a new one" 
 
 test "undoing a larger tower brings the cursor back onto the wall" {
   expect after("s500\rg450\ru").state.cursor.across == 99
+}
+
+test "n visits each flagged tap in turn" {
+  var desk = Desk.new(Tower { height: 20 })
+  desk.press("n")
+  expect desk.screen.contains("No tap is flagged.")
+  desk.press("ltlllltllllllt\tt")
+  for expected in ["Tap 3 ", "Tap 4 ", "Tap 3 "] {
+    desk.press("n")
+    expect desk.screen.contains(expected)
+  }
+}
+
+test "the help and the line of keys fit an 80 by 24 screen" {
+  var desk = after("?")
+  for line in help.lines() { expect desk.screen.contains(line) }
+  desk.press("\x1b")
+  expect not desk.screen.contains("Keys and marks") and desk.screen.contains("q quit")
+}
+
+test "whatever is typed, the cursor stays on the wall and the patches cover each tapped face" (
+  choices: List<u8>,
+) {
+  var desk = Desk.new(Tower { width: 40, depth: 15, height: 60 }, (50, 12))
+  desk.press("r\rkk")
+  for choice in choices.first_items(60) {
+    events = desk.session.active_events()
+    desk.session.send_event(events[choice % events.size])
+    desk.press("")
+    if desk.session.has_quit() { break }
+
+    (cursor, tower) = (desk.state.cursor, desk.state.survey.layout.tower)
+    expect 0 < cursor.across < tower.face_width(cursor.face) and 0 < cursor.up < tower.height
+    expect desk.state.survey.patches().map(patch => patch.tap) == desk.state.survey.layout.taps
+    for face in Face.all {
+      patches = desk.state.survey.patches_on(face)
+      expect patches.is_empty()
+        or patches.sum(patch => patch.area) == tower.face_width(face) * tower.height
+    }
+  }
 }
