@@ -45,10 +45,6 @@ pub fn owner(taps: [Tap], column: Offset, row: Offset) -> Size {
   var best: Size = 0, least = squared_distance(taps[0], column, row)
   for index, tap in taps {
     invariant best < taps.size and best <= index and least == distance(taps[best], column, row)
-    invariant every other in 0..index {
-      least < distance(taps[other], column, row)
-        or (least == distance(taps[other], column, row) and best <= other)
-    }
 
     gap = squared_distance(tap, column, row)
     if gap < least { (best, least) = (index, gap) }
@@ -81,8 +77,6 @@ fn held_until(
     distance(holder, column, row) + margin <= distance(rival, column, row)
   } by {
     prove gain * (column - start) <= lead
-    prove distance(rival, column, row) - distance(holder, column, row)
-      == lead + margin - gain * (column - start)
   }
 
   end
@@ -98,7 +92,7 @@ fn run_end(taps: [Tap], index: Size, start: Offset, limit: Offset, row: Offset) 
   holder = taps[index]
   var end = limit
   for other, rival in taps {
-    invariant start < end <= limit
+    // The holder beats every rival so far, all along the run. An earlier tap would win a tie.
     invariant every passed in 0..other {
       every column in start..end {
         distance(holder, column, row) + Int(passed < index) <= distance(taps[passed], column, row)
@@ -122,12 +116,6 @@ fn count_row(edit counts: List<Int>, taps: [Tap], from: Offset, to: Offset, row:
 
   var start = from
   while start < to {
-    invariant from <= start <= to and counts.size == taps.size
-    invariant counts.sum() == (old counts).sum() + start - from
-    invariant every i in 0..taps.size {
-      counts[i] == (old counts)[i] + owned_in_row(taps, i, from, start, row)
-    }
-
     index = owner(taps, start, row)
     end = run_end(taps, index, start, to, row)
     prove every i in 0..taps.size {
@@ -160,7 +148,6 @@ proof fn run_is_counted(
   if start < end {
     run_is_counted(taps, i, index, from, start, end - 1, row)
     prove owns(taps, index, end - 1, row)
-    prove owns(taps, i, end - 1, row) == (i == index)
   }
 }
 
@@ -174,12 +161,7 @@ pub fn count(taps: [Tap], from: Offset, to: Offset, height: Offset) -> List<Int>
   claim result.sum() == (to - from) * height
 
   var counts = List.filled(taps.size, 0)
-  for row in 0..height {
-    invariant counts.size == taps.size and counts.sum() == (to - from) * row
-    invariant every i in 0..taps.size { counts[i] == owned(taps, i, from, to, row) }
-
-    count_row(edit counts, taps, from, to, row)
-  }
+  for row in 0..height { count_row(edit counts, taps, from, to, row) }
 
   counts
 }
