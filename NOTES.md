@@ -17,3 +17,23 @@
 5. Taps that are too close inside the model are flagged, whichever faces they're on.
 6. A patch that's too large is highlighted, and near a corner the tighter limit applies.
 7. What I export and save is what I laid out, and neither overwrites somebody's other work.
+
+## Other rules
+- Lengths are whole millimeters, up to 10 m. A larger one is refused as a typing mistake.
+- A cell that's equally near two taps goes to the higher one, or at one height to the left one.
+- Cells over a rib belong to a patch like any others. A face with no taps has no patches or flags.
+- A hole's center must be at least the wall's thickness plus the clearance from each edge of its
+  face, including the base.
+- A patch may equal its limit, and two taps may be exactly the minimum spacing apart.
+- The corner limit can't be set above the usual one.
+- A flag doesn't stop a tap from being placed or exported. The export says how many are flagged.
+- A row leaves out each hole that can't be drilled, says how many it placed, and doesn't shift any.
+- A rib or a setup that an existing tap or rib wouldn't fit is refused. Nothing is dropped to make
+  room.
+- A new tap takes the lowest free channel, and keeps it until `c` or `N` changes it. There are as
+  many scanners as the channels need.
+- Undo goes back as far as the start of this run.
+- A layout file that's damaged or breaks a rule isn't opened or changed, and the exit code is 1.
+- If a save fails, or someone else has changed the file, the top line says NOT SAVED and the save is
+  tried again. If it still fails at the end, the layout is printed and the exit code is 1.
+- An export replaces only an empty file, or one that starts with a schedule's header line.

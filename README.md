@@ -1,2 +1,93 @@
 # Wind Model Tap Layout
-A full-screen terminal program for placing pressure taps on the unfolded faces of a model tower.
+A full-screen terminal program for placing pressure taps on the unfolded faces of a model tower. It
+shows the patch of wall that each tap stands for, flags patches that are too large and taps that are
+too close inside the model, and exports a schedule for drilling and connecting them.
+
+    stet build
+    tmp/main tower.json taps.csv
+
+The layout is saved in tower.json as you work, and `e` exports the schedule to taps.csv.
+
+## A first layout
+With a new file:
+1. `s` Tab Tab `120` Enter makes the tower 120 mm high. That form has the limits too.
+2. `v` `40` Enter adds an upright rib, and `f` `60` Enter adds a floor rib.
+3. `r` Enter places a row. `kkk` `r` Enter and `kkkk` `r` Enter place two more above it.
+4. Tab `t` puts one tap on the east face, too near the one around the corner.
+
+```text
+100 × 70 × 120 mm · 16 taps · 6 too large · 2 too close · 5 mm/column
+              South            East             North            West
+  120 ┌━━───────────────━━┬━━─────────━━┬━━───────────────━━┬━━─────────━━┐
+      │··▕···▕║···▕···▕···│·············│                   │             │
+  100 │··▕···▕║···▕···▕···│·············│                   │             │
+      │··▕···▕║···▕···▕···│·············│                   │             │
+      │●·▕··●▕║·●·▕·●·▕··!│!············│                   │             │
+      │··▕···▕║···▕···▕···│·············│                   │             │
+      │═══════╬═══════════│═════════════│═══════════════════│═════════════│
+   50 │  ▕   ▕║   ▕   ▕   │·············│                   │             │
+      │● ▕  ●▕║ ● ▕ ● ▕  ●│·············│                   │             │
+      │  ▕   ▕║   ▕   ▕   │·············│                   │             │
+      │  ▕   ▕║   ▕   ▕   │·············│                   │             │
+      │● ▕  ●▕║ ● ▕ ● ▕  ●│·············│                   │             │
+    0 └━━───────────────━━┴━━─────────━━┴━━───────────────━━┴━━─────────━━┘
+East, 5 across, 80 up
+Tap 16 (port 1:16) at 5, 80 · 8400 mm², over the corner limit of 600
+Tap 15 on the south face is 2.8 mm from it inside, and the minimum is 8.
+```
+
+On a terminal, each patch also has a color and a full outline. Those that are too large are red and
+dotted, and a tap that's too close to another is a yellow `!`.
+
+## Keys
+| Key | What it does |
+|-|-|
+| arrows or `h` `j` `k` `l` | Moves the cursor by a character, or with Shift by 1 mm |
+| PgUp, PgDn, Tab, Shift-Tab | Moves it by ten rows, or to another face |
+| `g`, `n` | Goes to an exact point, or to the next flagged tap |
+| `+` `-` | Zooms |
+| `t` or Space | Places a tap |
+| `r`, `R` | Starts a row across the face, or up it. The cursor is its other end, `[` and `]` set the count, and Enter places it |
+| `m`, `x`, `c` | Moves, removes or changes the channel of the nearest tap on this face, which is drawn as `◉` |
+| `N` | Renumbers all channels, face by face from the top down |
+| `v`, `f`, `X` | Adds an upright or a floor rib, or removes the rib at the cursor |
+| `s` | Sets the tower's size, the limits and the ports on a scanner |
+| `u`, `U` | Undoes or redoes |
+| `e`, `?`, `q` | Exports, shows the keys, or saves and quits |
+
+## The schedule
+It has a line for each tap, face by face from the top down.
+
+| Columns | What they hold |
+|-|-|
+| `channel`, `scanner`, `port` | The tap's channel, and where its tube plugs in. All count from 1 |
+| `face`, `from_left_mm`, `from_base_mm` | Where to drill, as seen from outside |
+| `x_mm`, `y_mm`, `z_mm` | The same point, east, north and up from the base's south-west corner |
+| `area_mm2`, `max_area_mm2`, `near_corner`, `too_large` | Its patch, and the limit that applies |
+| `too_close_to` | The channel of the nearest tap that's too close, if there is one |
+
+## What's proved
+- A patch's area is the number of 1 mm cells on its face that are nearest to its tap, among the taps
+  on that face. So none wraps around a corner.
+- The patches on a tapped face add up exactly to its area.
+- A patch counts as too large just when it's over the usual limit, or has a cell in a corner zone
+  and is over the corner limit.
+- A tap counts as too close just when the inner end of its hole is less than the minimum spacing
+  from another's, on the same face, around a corner or across the model.
+- No two taps share a channel, a scanner port or a hole. No hole is in a neighboring wall, or within
+  the clearance of a rib. That holds after any edit, and for a file that was edited by hand.
+
+The screen, the keys, the spacing of rows, undo, saving and the writing of the schedule are only
+tested. Overflow and indexes are checked at run time where they aren't proved.
+
+Each edit works out every patch again. With 1,000 taps, that takes about 0.2 s on a 1 m cube and 2 s
+on a 10 m one. With 4,000 taps on the 10 m cube, it takes 17 s.
+
+## The code
+| In src/ | What it has |
+|-|-|
+| tower, rib, layout, row | The model, and the edits that are allowed |
+| cells, spacing, survey | Patches and flags |
+| storage, schedule | The two files |
+| app, form | The editor's state |
+| sheet, drawing, view, main | The screen and the keys |
