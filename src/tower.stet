@@ -28,6 +28,9 @@ pub data Tower {
     "the walls leave no room for a tap"
 
 pub fn Tower.face_width(self, face: Face) -> Length {
+  // Most of the other claims measure a face by this.
+  claim result == if face is :south | :north { @width } else { @depth }
+
   match face {
     :south | :north => @width
     :east | :west => @depth
@@ -36,6 +39,13 @@ pub fn Tower.face_width(self, face: Face) -> Length {
 
 // Returns whether a hole here would clear the two neighboring walls, the roof and the base.
 pub fn Tower.has_room_at(self, spot: Spot) -> Bool {
+  // A spot has room just when it's the clearance from the inside of all four.
+  claim result
+    == (spot.across - @wall >= @clearance
+      and @face_width(spot.face) - @wall - spot.across >= @clearance
+      and spot.up - @wall >= @clearance
+      and @height - @wall - spot.up >= @clearance)
+
   // A hole that has room comes out inside the model, and not in the end of another wall.
   claim if result {
     @wall < spot.across < @face_width(spot.face) - @wall and @wall < spot.up < @height - @wall
@@ -43,6 +53,11 @@ pub fn Tower.has_room_at(self, spot: Spot) -> Bool {
 
   margin = @wall + @clearance
   margin <= spot.across <= @face_width(spot.face) - margin and margin <= spot.up <= @height - margin
+}
+
+// No tower is all edge: the middle of each face has room for a hole.
+pub proof fn every_face_has_room(tower: Tower, face: Face) {
+  claim tower.has_room_at(Spot { face, across: tower.face_width(face) / 2, up: tower.height / 2 })
 }
 
 // From the south-west corner of the base, x runs east, y runs north and z runs up.
@@ -58,4 +73,26 @@ pub fn Tower.point_at(self, spot: Spot, drilled: Offset) -> Point {
   }
 
   Point { x, y, z: spot.up }
+}
+
+// The faces fold up into a box: each one's right edge is the next one's left edge.
+pub proof fn faces_meet_at_corners(tower: Tower, face: Face, up: Offset) {
+  claim tower.point_at(Spot { face, across: tower.face_width(face), up }, 0)
+    == tower.point_at(Spot { face: face.next, across: 0, up }, 0)
+  claim face.next.previous == face
+}
+
+// A drill comes out in the hollow of the model, at least the clearance from the other walls, the
+// roof and the base. This is said in the model's coordinates, without the faces' own.
+pub proof fn holes_clear_other_walls(tower: Tower, spot: Spot) {
+  require tower.has_room_at(spot)
+
+  spec end = tower.point_at(spot, tower.wall)
+  spec least = tower.wall + tower.clearance
+  claim least <= end.z <= tower.height - least
+  claim if spot.face is :south | :north {
+    least <= end.x <= tower.width - least and min(end.y, tower.depth - end.y) == tower.wall
+  } else {
+    least <= end.y <= tower.depth - least and min(end.x, tower.width - end.x) == tower.wall
+  }
 }
