@@ -1,8 +1,8 @@
 // Shares out one face's wall cells among its taps. A cell is a square millimeter, named by its
 // bottom left corner. Taps are on the cells' corners, so two that are an even distance apart split
 // the wall between them exactly.
-import ./layout { Tap }
-import ./tower { Offset }
+import ./layout { Layout, Tap }
+import ./tower { Face, Offset }
 
 // The square of the distance from a tap to the middle of a cell, in half millimeters.
 spec fn distance(tap: Tap, column: Int, row: Int) -> Int {
@@ -17,6 +17,22 @@ pub spec fn owns(taps: [Tap], index: Int, column: Int, row: Int) -> Bool {
     distance(taps[index], column, row) < distance(taps[other], column, row)
       or (distance(taps[index], column, row) == distance(taps[other], column, row)
         and index <= other)
+  }
+}
+
+// In a layout, a cell that's as near to two taps goes to the higher one, or at one height to the
+// left one.
+pub proof fn ties_go_up_and_left(layout: Layout, face: Face, index: Int, column: Int, row: Int) {
+  spec taps = layout.taps_on(face)
+
+  require owns(taps, index, column, row)
+
+  spec winner = taps[index]
+  claim every rival in taps {
+    if rival != winner and distance(rival, column, row) == distance(winner, column, row) {
+      winner.spot.up > rival.spot.up
+        or (winner.spot.up == rival.spot.up and winner.spot.across < rival.spot.across)
+    }
   }
 }
 

@@ -30,7 +30,18 @@ pub data Limits {
   min_spacing: Offset = 8,   // between the inner ends of any two holes
 } where max_corner_area <= max_area, "the corner limit can't be above the usual one"
 
-// The taps are kept in reading order: face by face, from the top down, and from left to right.
+// Reading order is face by face, from the top down, and from left to right.
+pub spec fn reads_before(a: Spot, b: Spot) -> Bool {
+  if a.face != b.face { return Int(a.face) < Int(b.face) }
+  if a.up != b.up { a.up > b.up } else { a.across < b.across }
+}
+
+pub spec fn in_reading_order(taps: [Tap]) -> Bool {
+  every j in 0..taps.size {
+    every i in 0..j { reads_before(taps[i].spot, taps[j].spot) }
+  }
+}
+
 pub type Layout {
   pub readonly tower: Tower,
   pub readonly limits: Limits,
@@ -44,6 +55,8 @@ pub type Layout {
       i == j or (@taps[i].channel != @taps[j].channel and @taps[i].spot != @taps[j].spot)
     }
   }
+  // The tie rule for cells, renumbering and the schedule's order all rest on this.
+  claim in_reading_order(@taps)
   // No hole runs into a neighboring wall, the roof or the base.
   claim every tap in @taps { @tower.has_room_at(tap.spot) }
   // No hole runs into a rib.
@@ -188,7 +201,11 @@ pub fn Layout.add_rib(edit self, rib: Rib) {
 
 pub fn Layout.remove_rib(edit self, rib: Rib) { @ribs.retain(other => other != rib) }
 
-pub fn Layout.taps_on(self, face: Face) -> List<Tap> { @taps.filter(tap => tap.spot.face == face) }
+pub fn Layout.taps_on(self, face: Face) -> List<Tap> {
+  claim in_reading_order(result)
+
+  @taps.filter(tap => tap.spot.face == face)
+}
 
 // Returns the tap on this spot's face that's closest to it.
 pub fn Layout.tap_near(self, spot: Spot) -> Tap? {

@@ -8,6 +8,14 @@ test "a patch stops at the corner, though a tap beyond it is nearer" {
   expect survey.patches_on(:north).is_empty()
 }
 
+test "a tied cell goes to the higher tap, or to the left one, whichever was placed first" {
+  (winner, loser) =
+    each((at(:east, 12, 20), at(:east, 27, 20)), (at(:east, 20, 27), at(:east, 20, 12)))
+  spots = each([winner, loser], [loser, winner])
+  patches = Survey(layout_of(spots, Tower { depth: 39, height: 39 })).patches()
+  expect patches.map(patch => (patch.tap.spot, patch.area)) == [(winner, 20 * 39), (loser, 19 * 39)]
+}
+
 // These patches are 20, 30, 30 and 20 mm wide, and 10 mm high.
 fn four_in_a_row(limits: Limits) -> List<Patch> {
   spots = [at(:south, 5, 5), at(:south, 35, 5), at(:south, 65, 5), at(:south, 95, 5)]
