@@ -99,6 +99,19 @@ pub fn Layout.plan(self) -> Plan {
   Plan { tower: @tower, limits: @limits, scanners: @scanners, ribs: @ribs, taps: @taps }
 }
 
+// Whether the tower, the limits and the scanners are the same.
+pub spec fn Layout.has_setup_of(self, other: Layout) -> Bool {
+  @tower == other.tower and @limits == other.limits and @scanners == other.scanners
+}
+
+pub spec fn Layout.differs_only_in_taps(self, other: Layout) -> Bool {
+  @has_setup_of(other) and @ribs == other.ribs
+}
+
+pub spec fn Layout.differs_only_in_ribs(self, other: Layout) -> Bool {
+  @has_setup_of(other) and @taps == other.taps
+}
+
 // Fails if any rib or tap doesn't fit, so that none is ever dropped unnoticed.
 pub fn Layout.from_plan(plan: Plan) -> Layout {
   claim if succeeds {
@@ -137,6 +150,8 @@ pub fn Layout.add(edit self, tap: Tap) {
   claim if fails { self == old self }
   claim if succeeds { @taps.size == old @taps.size + 1 and @taps.has(tap) }
   claim every other in old @taps { @taps.has(other) }
+  claim every other in @taps { other == tap or (old @taps).has(other) }
+  claim @differs_only_in_taps(old self)
 
   if @obstacle_at(tap.spot) is some(refusal) { fail refusal }
   if @taps.any(other => other.channel == tap.channel) { fail Refusal.channel_taken(tap.channel) }
@@ -150,7 +165,20 @@ fn reading_order(spot: Spot) -> (Int, Int, Int) { (Int(spot.face), -spot.up, spo
 // Adds a tap on the lowest channel that's free, and returns that channel.
 pub fn Layout.place(edit self, spot: Spot) -> Channel {
   claim succeeds == ((old self).obstacle_at(spot) is none)
-  claim if succeeds { @taps.has(Tap { spot, channel: result }) }
+  claim if fails { self == old self }
+  claim if succeeds {
+    @taps.size == old @taps.size + 1 and @taps.has(Tap { spot, channel: result })
+  }
+
+  claim if succeeds {
+    every lower in 1..result {
+      any other in old @taps { other.channel == lower }
+    }
+  }
+
+  claim every other in old @taps { @taps.has(other) }
+  claim every other in @taps { other.spot == spot or (old @taps).has(other) }
+  claim @differs_only_in_taps(old self)
 
   channel = @free_channel()
   @add(Tap { spot, channel })
@@ -159,6 +187,9 @@ pub fn Layout.place(edit self, spot: Spot) -> Channel {
 
 fn Layout.free_channel(self) -> Channel {
   claim every tap in @taps { tap.channel != result }
+  claim every lower in 1..result {
+    any tap in @taps { tap.channel == lower }
+  }
 
   used = Set.of(@taps.map(tap => tap.channel))
   var channel: Channel = 1
@@ -168,13 +199,35 @@ fn Layout.free_channel(self) -> Channel {
 
 // The other taps keep their channels, since their tubes may already be labeled.
 pub fn Layout.remove(edit self, channel: Channel) {
+  claim every tap: Tap {
+    @taps.has(tap) == ((old @taps).has(tap) and tap.channel != channel)
+  }
+
+  claim @differs_only_in_taps(old self)
+
   if @taps.find_where(tap => tap.channel == channel) is some(at) { @taps.remove(at) }
 }
 
 // Gives the tap on this channel another spot or another channel.
 pub fn Layout.change(edit self, channel: Channel, changed: Tap) {
+  // Only an edge, a rib or another tap can be in the way.
+  claim succeeds
+    == (@tower.has_room_at(changed.spot)
+      and every rib in @ribs { not rib.blocks(changed.spot, @tower.clearance) }
+      and every other in old @taps {
+        other.channel == channel
+          or (other.spot != changed.spot and other.channel != changed.channel)
+      })
+
   claim if fails { self == old self }
   claim if succeeds { @taps.has(changed) }
+  claim if succeeds {
+    every tap: Tap {
+      @taps.has(tap) == (tap == changed or ((old @taps).has(tap) and tap.channel != channel))
+    }
+  }
+
+  claim @differs_only_in_taps(old self)
 
   var draft = copy self
   draft.remove(channel)
@@ -186,11 +239,22 @@ pub fn Layout.change(edit self, channel: Channel, changed: Tap) {
 pub fn Layout.renumber(edit self) {
   claim @taps.size == old @taps.size
   claim every i, tap in @taps { tap.spot == (old @taps)[i].spot and tap.channel == i + 1 }
+  claim @differs_only_in_taps(old self)
 
   @taps = List.filled_by(@taps.size, i => Tap { spot: @taps[i].spot, channel: i + 1 })
 }
 
 pub fn Layout.add_rib(edit self, rib: Rib) {
+  claim succeeds
+    == (rib.center <= rib.course.span(@tower)
+      and every tap in @taps { not rib.blocks(tap.spot, @tower.clearance) })
+  claim if fails { self == old self }
+  claim if succeeds {
+    @ribs == if (old @ribs).has(rib) { old @ribs } else { old @ribs + [rib] }
+  }
+
+  claim @differs_only_in_ribs(old self)
+
   if rib.center > rib.course.span(@tower) { fail Refusal.rib_outside(rib) }
   if @taps.first_where(tap => rib.blocks(tap.spot, @tower.clearance)) is some(tap) {
     fail Refusal.for_tap(tap.channel, :on_rib(rib))
@@ -199,7 +263,15 @@ pub fn Layout.add_rib(edit self, rib: Rib) {
   @ribs.push_unique(rib)
 }
 
-pub fn Layout.remove_rib(edit self, rib: Rib) { @ribs.retain(other => other != rib) }
+pub fn Layout.remove_rib(edit self, rib: Rib) {
+  claim every other: Rib {
+    @ribs.has(other) == ((old @ribs).has(other) and other != rib)
+  }
+
+  claim @differs_only_in_ribs(old self)
+
+  @ribs.retain(other => other != rib)
+}
 
 pub fn Layout.taps_on(self, face: Face) -> List<Tap> {
   claim in_reading_order(result)
@@ -209,6 +281,19 @@ pub fn Layout.taps_on(self, face: Face) -> List<Tap> {
 
 // Returns the tap on this spot's face that's closest to it.
 pub fn Layout.tap_near(self, spot: Spot) -> Tap? {
+  claim (result is none) == every tap in @taps { tap.spot.face != spot.face }
+  claim if result is some(tap) { @taps.has(tap) and tap.spot.face == spot.face }
+  claim if result is some(tap) {
+    every other in @taps {
+      other.spot.face != spot.face or apart(tap.spot, spot) <= apart(other.spot, spot)
+    }
+  }
+
   @taps_on(spot.face)
     .min_by(tap => (tap.spot.across - spot.across).pow(2) + (tap.spot.up - spot.up).pow(2))
+}
+
+// The square of the distance between two spots on one face.
+spec fn apart(a: Spot, b: Spot) -> Int {
+  (a.across - b.across) * (a.across - b.across) + (a.up - b.up) * (a.up - b.up)
 }
