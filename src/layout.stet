@@ -42,6 +42,15 @@ pub spec fn in_reading_order(taps: [Tap]) -> Bool {
   }
 }
 
+// The same taps can be in reading order in only one way.
+pub proof fn order_is_unique(a: [Tap], b: [Tap]) {
+  require in_reading_order(a), in_reading_order(b)
+  require every tap in a { b.has(tap) }, every tap in b { a.has(tap) }
+  claim a == b
+
+  same_members_sorted(a, b, (first, second) => reads_before(first.spot, second.spot))
+}
+
 pub type Layout {
   pub readonly tower: Tower,
   pub readonly limits: Limits,
@@ -63,10 +72,33 @@ pub type Layout {
   claim every tap in @taps {
     every rib in @ribs { not rib.blocks(tap.spot, @tower.clearance) }
   }
+  // Every rib is inside the tower, and is listed once.
+  claim every rib in @ribs { rib.center <= rib.course.span(@tower) }
+  claim has_no_repeats(@ribs)
+
+pub spec fn has_no_repeats(ribs: [Rib]) -> Bool {
+  every j in 0..ribs.size {
+    every i in 0..j { ribs[i] != ribs[j] }
+  }
+}
 
 // A layout's parts, which nothing has checked against each other.
 pub data Plan { tower: Tower, limits: Limits, scanners: Scanners, ribs: List<Rib>, taps: List<Tap> }
 pub Plan is Json { is_saved = true }
+
+// Whether the ribs are inside the tower, and every tap can be drilled and measured.
+pub spec fn Plan.is_sound(self) -> Bool {
+  every rib in @ribs { rib.center <= rib.course.span(@tower) }
+    and every tap in @taps {
+      @tower.has_room_at(tap.spot)
+        and every rib in @ribs { not rib.blocks(tap.spot, @tower.clearance) }
+    }
+    and every j in 0..@taps.size {
+      every i in 0..j {
+        @taps[i].channel != @taps[j].channel and @taps[i].spot != @taps[j].spot
+      }
+    }
+}
 
 pub type Refusal =
   | near_edge
@@ -114,18 +146,57 @@ pub spec fn Layout.differs_only_in_ribs(self, other: Layout) -> Bool {
 
 // Fails if any rib or tap doesn't fit, so that none is ever dropped unnoticed.
 pub fn Layout.from_plan(plan: Plan) -> Layout {
+  claim succeeds == plan.is_sound()
+  claim if succeeds {
+    result.tower == plan.tower and result.limits == plan.limits and result.scanners == plan.scanners
+  }
+
   claim if succeeds {
     result.taps.size == plan.taps.size and every tap in plan.taps { result.taps.has(tap) }
   }
 
+  claim if succeeds {
+    every tap in result.taps { plan.taps.has(tap) }
+  }
+
+  claim if succeeds {
+    every rib: Rib { result.ribs.has(rib) == plan.ribs.has(rib) }
+  }
+
+  // A plan that came from a layout keeps its order too.
+  claim if succeeds and in_reading_order(plan.taps) { result.taps == plan.taps }
+  claim if succeeds and has_no_repeats(plan.ribs) { result.ribs == plan.ribs }
+
   var layout = Layout.new(plan.tower, plan.limits, plan.scanners)
-  for rib in plan.ribs { layout.add_rib(rib) }
-  for tap in plan.taps {
+  for at, rib in plan.ribs {
+    invariant layout.taps.is_empty() and layout.tower == plan.tower
+    invariant every other: Rib { layout.ribs.has(other) == plan.ribs[..at].has(other) }
+    invariant if has_no_repeats(plan.ribs) { layout.ribs == plan.ribs[..at] }
+
+    layout.add_rib(rib)
+  }
+
+  spec ribbed = layout
+  for at, tap in plan.taps {
+    invariant layout.differs_only_in_taps(ribbed) and layout.taps.size == at
+    invariant every i in 0..at { layout.taps.has(plan.taps[i]) }
+    invariant every other in layout.taps { plan.taps[..at].has(other) }
+    invariant every j in 0..at {
+      every i in 0..j {
+        plan.taps[i].channel != plan.taps[j].channel and plan.taps[i].spot != plan.taps[j].spot
+      }
+    }
+
     layout.add(tap) catch reason { fail Refusal.for_tap(tap.channel, reason) }
   }
 
+  proof if in_reading_order(plan.taps) { order_is_unique(layout.taps, plan.taps) }
+
   layout
 }
+
+// Any layout's plan is accepted, and gives the same layout back.
+pub proof fn plan_reads_back(layout: Layout) { claim Layout.from_plan(layout.plan()) == layout }
 
 // Says why no new hole can be drilled at this spot, or returns none if one can.
 pub fn Layout.obstacle_at(self, spot: Spot) -> Refusal? {

@@ -102,6 +102,8 @@ test "a file that breaks a rule is refused, and left alone" with scenarios {
     (`"channel": 2`, `"channel": 1`, "channel 1 is in use"),
     (`"across": 28`, `"across": 5`, "tap 1 is already there"),
     (`"center": 200`, `"center": 10`, "would hit the floor rib"),
+    (`"center": 200`, `"center": 401`, "the floor rib at 401 up would be outside the tower"),
+    (`"clearance": 2`, `"clearance": 3`, "for tap 1, the hole would be too near the edge"),
     (`"width": 100`, `"width": 0`, "tower.width"),
     (`"width": 100`, `"width": 9`, "no room for a tap"),
     ("}", "", "can't open the layout"),
