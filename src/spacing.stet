@@ -41,6 +41,19 @@ pub fn is_too_close(layout: Layout, a: Spot, b: Spot) -> Bool {
   squared_gap(layout.tower, a, b) < layout.limits.min_spacing * layout.limits.min_spacing
 }
 
+// Whether `named` is the nearest other tap and is too close, or is none and no other is too close.
+pub spec fn is_nearest_too_close(layout: Layout, tap: Tap, named: Tap?) -> Bool {
+  least = square(layout.limits.min_spacing)
+  nearest = named else return every other in layout.taps {
+    other == tap or squared_gap(layout.tower, tap.spot, other.spot) >= least
+  }
+
+  gap = squared_gap(layout.tower, tap.spot, nearest.spot)
+  layout.taps.has(nearest) and nearest != tap and gap < least and every other in layout.taps {
+    other == tap or squared_gap(layout.tower, tap.spot, other.spot) >= gap
+  }
+}
+
 // Returns the nearest of the other taps that are too close to this one, if there are any.
 pub fn crowding(layout: Layout, tap: Tap) -> Tap? {
   claim (result is none) == every other in layout.taps {
@@ -50,6 +63,8 @@ pub fn crowding(layout: Layout, tap: Tap) -> Tap? {
   claim if result is some(other) {
     layout.taps.has(other) and other != tap and is_too_close(layout, tap.spot, other.spot)
   }
+
+  claim is_nearest_too_close(layout, tap, result)
 
   layout.taps
     .filter(other => other != tap and is_too_close(layout, tap.spot, other.spot))

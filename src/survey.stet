@@ -1,6 +1,8 @@
 // What a layout comes to: the patch of wall that each tap stands for, and what's wrong with it.
+part proofs/survey
+
 import ./cells
-import ./layout { Layout, Tap }
+import ./layout { Layout, Tap, in_reading_order }
 import ./spacing
 import ./tower { Face, Offset }
 
@@ -13,6 +15,46 @@ pub fn Patch.is_crowded(self) -> Bool { @crowded_by is not none }
 
 pub fn Patch.is_flagged(self) -> Bool { @is_too_large() or @is_crowded() }
 
+pub spec fn on_face(taps: [Tap], face: Face) -> [Tap] { taps.filter(tap => tap.spot.face == face) }
+
+// How many cells in the columns from..to of its face are nearest to a tap, among that face's taps.
+pub spec fn cells_of(layout: Layout, tap: Tap, from: Int, to: Int) -> Int {
+  neighbors = on_face(layout.taps, tap.spot.face)
+  index = neighbors.find(tap) else return 0
+  cells.owned(neighbors, index, from, to, layout.tower.height)
+}
+
+// Whether all that a patch says about its tap is true of this layout.
+pub spec fn Patch.is_true_of(self, layout: Layout) -> Bool {
+  width = layout.tower.face_width(@tap.spot.face)
+  strip = min(layout.limits.corner_zone, width)
+  @area == cells_of(layout, @tap, 0, width)
+    and @is_near_corner
+      == (cells_of(layout, @tap, 0, strip) > 0 or cells_of(layout, @tap, width - strip, width) > 0)
+    and @max_area
+      == if @is_near_corner { layout.limits.max_corner_area } else { layout.limits.max_area }
+    and spacing.is_nearest_too_close(layout, @tap, @crowded_by)
+}
+
+// Whether there's a true patch for each of these taps, in their order.
+pub spec fn describe(patches: [Patch], taps: [Tap], layout: Layout) -> Bool {
+  patches.size == taps.size
+    and every i, patch in patches { patch.tap == taps[i] and patch.is_true_of(layout) }
+}
+
+// The area that a face's patches have to add up to.
+pub spec fn area_to_cover(layout: Layout, face: Face) -> Int {
+  if on_face(layout.taps, face).is_empty() {
+    0
+  } else {
+    layout.tower.face_width(face) * layout.tower.height
+  }
+}
+
+pub spec fn area_on(patches: [Patch], face: Face) -> Int {
+  patches.sum(patch => if patch.tap.spot.face == face { patch.area } else { 0 })
+}
+
 // Returns a patch for each of a face's taps. Only that face's taps share its cells, so no patch
 // wraps around a corner.
 fn patches_of(layout: Layout, face: Face) -> List<Patch> {
@@ -24,6 +66,8 @@ fn patches_of(layout: Layout, face: Face) -> List<Patch> {
   claim every i, patch in result {
     patch.tap == taps_here[i] and patch.area == cells.owned(taps_here, i, 0, wide, high)
   }
+
+  claim describe(result, taps_here, layout)
 
   // The patches on a tapped face add up exactly to its area.
   claim if not taps_here.is_empty() { result.sum(patch => patch.area) == wide * high }
@@ -60,7 +104,10 @@ fn patches_of(layout: Layout, face: Face) -> List<Patch> {
   on_left = cells.count(taps, 0, zone, height)
   on_right = cells.count(taps, width - zone, width, height)
   var patches = List<Patch>()
+  prove every i, tap in taps { taps.find(tap) == i }
   for i, tap in taps {
+    invariant every patch in patches { patch.is_true_of(layout) }
+
     is_near_corner = on_left[i] > 0 or on_right[i] > 0
     max_area = if is_near_corner { layout.limits.max_corner_area } else { layout.limits.max_area }
     crowded_by = spacing.crowding(layout, tap)
@@ -74,6 +121,10 @@ fn patches_of(layout: Layout, face: Face) -> List<Patch> {
 pub type Survey { pub readonly layout: Layout, faces: List<List<Patch>> }
   claim @faces.size == 4
   claim every face in Face.all { @faces[Int(face)] == patches_of(@layout, face) }
+  claim every face in Face.all {
+    describe(@faces[Int(face)], on_face(@layout.taps, face), @layout)
+      and @faces[Int(face)].sum(patch => patch.area) == area_to_cover(@layout, face)
+  }
 
 pub fn Survey.new(take layout: Layout) -> Survey {
   claim result.layout == layout
@@ -89,9 +140,19 @@ pub fn Survey.patches_on(self, face: Face) -> [Patch] {
 }
 
 // Returns every patch, in the order of the layout's taps.
-pub fn Survey.patches(self) -> List<Patch> { Face.all.flat_map(face => copy @patches_on(face)) }
+pub fn Survey.patches(self) -> List<Patch> {
+  claim describe(result, @layout.taps, @layout)
+  claim every face: Face { area_on(result, face) == area_to_cover(@layout, face) }
+
+  proof faces_join(@layout, @faces[0], @faces[1], @faces[2], @faces[3])
+  patches = Face.all.flat_map(face => copy @patches_on(face))
+  prove patches == @faces[0] + @faces[1] + @faces[2] + @faces[3]
+  patches
+}
 
 pub fn Survey.patch_of(self, tap: Tap) -> Patch {
+  claim result.tap == tap and result.is_true_of(@layout)
+
   @patches_on(tap.spot.face).first_where(patch => patch.tap == tap)
     else panic("every tap has a patch")
 }
