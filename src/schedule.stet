@@ -1,9 +1,10 @@
 // The tap schedule: a CSV file with each tap's drilling position, patch area and channel.
 import csv
 import file_changes
-import ./layout { Channel }
-import ./survey { Patch, Survey }
-import ./tower { Face }
+import ./layout { Channel, Layout, Tap }
+import ./spacing
+import ./survey { Patch, Survey, area_to_cover, cells_of }
+import ./tower { Face, Spot, Tower }
 
 // One tap. The model's coordinates are those of the hole's outer end.
 data Line {
@@ -25,7 +26,55 @@ data Line {
 
 Line is csv.Csv { socket as "port" }
 
+// Whether both of a line's positions are this spot, on the outside of the tower.
+spec fn Line.drills_at(self, spot: Spot, tower: Tower) -> Bool {
+  @face == spot.face
+    and @from_left_mm == spot.across
+    and @from_base_mm == spot.up
+    and @z_mm == spot.up
+    and match spot.face {
+      :south => @y_mm == 0 and @x_mm == spot.across
+      :east => @x_mm == tower.width and @y_mm == spot.across
+      :north => @y_mm == tower.depth and @x_mm + spot.across == tower.width
+      :west => @x_mm == 0 and @y_mm + spot.across == tower.depth
+    }
+}
+
+// Whether a line has this channel, and names a port that exists and that carries it.
+spec fn Line.connects_to(self, channel: Channel, ports: Int) -> Bool {
+  @channel == channel
+    and @scanner >= 1
+    and 1 <= @socket <= ports
+    and (@scanner - 1) * ports + @socket == channel
+}
+
+// Whether a line has the area of this tap's patch, its limit and its flags.
+spec fn Line.rates(self, tap: Tap, layout: Layout) -> Bool {
+  (limits, width) = (layout.limits, layout.tower.face_width(tap.spot.face))
+  strip = min(limits.corner_zone, width)
+  @area_mm2 == cells_of(layout, tap, 0, width)
+    and @near_corner
+      == (cells_of(layout, tap, 0, strip) > 0 or cells_of(layout, tap, width - strip, width) > 0)
+    and @max_area_mm2 == if @near_corner { limits.max_corner_area } else { limits.max_area }
+    and @too_large == (@area_mm2 > @max_area_mm2)
+    and match @too_close_to {
+      none => spacing.is_nearest_too_close(layout, tap, none)
+      some(channel) => any other in layout.taps {
+        other.channel == channel and spacing.is_nearest_too_close(layout, tap, other)
+      }
+    }
+}
+
+spec fn Line.is_true_of(self, tap: Tap, layout: Layout) -> Bool {
+  @drills_at(tap.spot, layout.tower)
+    and @connects_to(tap.channel, layout.scanners.ports)
+    and @rates(tap, layout)
+}
+
 fn line_for(survey: Survey, patch: Patch) -> Line {
+  proved require patch.is_true_of(survey.layout)
+  claim result.is_true_of(patch.tap, survey.layout)
+
   spot = patch.tap.spot
   (scanner, socket) = survey.layout.scanners.socket_of(patch.tap.channel)
   point = survey.layout.tower.point_at(spot, 0)
@@ -48,13 +97,40 @@ fn line_for(survey: Survey, patch: Patch) -> Line {
 }
 
 // The taps are in reading order, so that each face can be drilled from the top down.
+fn lines(survey: Survey) -> List<Line> {
+  spec laid_out = survey.layout
+  claim result.size == laid_out.taps.size
+  claim every i, line in result { line.is_true_of(laid_out.taps[i], laid_out) }
+
+  // The areas that are listed for a tapped face add up exactly to its area.
+  claim every face: Face {
+    result.sum(line => if line.face == face { line.area_mm2 } else { 0 })
+      == area_to_cover(laid_out, face)
+  }
+
+  // Whoever follows the schedule never drills one point twice, or plugs two tubes into one port.
+  claim every j, line in result {
+    every earlier in result[..j] {
+      (line.x_mm, line.y_mm, line.z_mm) != (earlier.x_mm, earlier.y_mm, earlier.z_mm)
+        and (line.scanner, line.socket) != (earlier.scanner, earlier.socket)
+    }
+  }
+
+  survey.patches().map(patch => line_for(survey, patch))
+}
+
 pub fn to_csv(survey: Survey) -> Text {
+  // Each of those lines is written once, in turn.
+  claim before csv.Writer.write_record<Line>(_, line) {
+    line == lines(survey)[csv.Writer.write_record<Line>.calls.size]
+  }
+
+  claim csv.Writer.write_record<Line>.calls.size == survey.layout.taps.size
+
   var writer = csv.Writer.for_people(',')
   writer.write_header<Line>()
-  for patch in survey.patches() {
-    writer.write_record(line_for(survey, patch)) catch _ {
-      panic("a line has only numbers and names")
-    }
+  for line in lines(survey) {
+    writer.write_record(line) catch _ { panic("a line has only numbers and names") }
   }
 
   writer.take_text()
