@@ -1,6 +1,5 @@
-import ./helpers { at, layout_of }
-import ./layout { Layout, Plan, Scanners }
-import ./tower { Tower }
+import ./helpers { Sketch, at, layout_of }
+import ./layout { Plan, Scanners }
 
 test "the schedule has each tap's position, area, channel and flags" {
   spots = [
@@ -22,4 +21,79 @@ test "the schedule has each tap's position, area, channel and flags" {
     "2,1,2,north,20,12,80,70,12,2000,600,true,true,",
     "1,1,1,west,30,10,0,40,10,1400,600,true,true,",
   ]
+}
+
+test "a layout with no taps has just the header" {
+  expect to_csv(Survey(Layout.new())).lines().size == 1
+}
+
+// The rest is a slow model of the schedule, which shares no geometry with the program.
+
+// Walks around the base from its south-west corner, turning left at each corner. Returns where a
+// spot is, at some depth behind the surface, and how wide its face is.
+fn walk_to(spot: Spot, tower: Tower, depth: Int) -> ((Int, Int, Int), Int) {
+  var x = 0, y = 0, dx = 1, dy = 0
+  for name in ["south", "east", "north", "west"] {
+    side: Int = if dx != 0 { tower.width } else { tower.depth }
+    if name == spot.face.name {
+      return ((x + dx * spot.across - dy * depth, y + dy * spot.across + dx * depth, spot.up), side)
+    }
+
+    (x, y, dx, dy) = (x + dx * side, y + dy * side, -dy, dx)
+  }
+
+  panic("there are four faces")
+}
+
+// Returns the column of each cell that's nearer to this tap than to any other on its face.
+fn columns_of_cells(tap: Tap, layout: Layout, width: Int) -> List<Int> {
+  rivals = layout.taps.filter(other => other.spot.face == tap.spot.face)
+  var columns = List<Int>()
+  for row in 0..layout.tower.height {
+    for column in 0..width {
+      nearest = rivals.min_by(rival => {
+        across = F64(column) + 0.5 - F64(rival.spot.across)
+        up = F64(row) + 0.5 - F64(rival.spot.up)
+        (across * across + up * up, -rival.spot.up, rival.spot.across)
+      })
+
+      if nearest == tap { columns.push(column) }
+    }
+  }
+
+  columns
+}
+
+fn gap_inside(a: Tap, b: Tap, tower: Tower) -> F64 {
+  (p, q) = (walk_to(a.spot, tower, tower.wall).0, walk_to(b.spot, tower, tower.wall).0)
+  F64((p.0 - q.0).pow(2) + (p.1 - q.1).pow(2) + (p.2 - q.2).pow(2)).sqrt()
+}
+
+fn model_lines(layout: Layout) -> List<Text> {
+  (tower, limits) = (layout.tower, layout.limits)
+  taps = layout.taps.sorted_by(tap => (Int(tap.spot.face), -tap.spot.up, tap.spot.across))
+  taps.map(tap => {
+    var scanner = 1, socket = Int(tap.channel)
+    while socket > layout.scanners.ports {
+      (scanner, socket) = (scanner + 1, socket - layout.scanners.ports)
+    }
+
+    ((x, y, z), width) = walk_to(tap.spot, tower, 0)
+    columns = columns_of_cells(tap, layout, width)
+    is_corner = columns.any(column => min(column, width - 1 - column) < limits.corner_zone)
+    limit = if is_corner { limits.max_corner_area } else { limits.max_area }
+    crowder = taps
+      .filter(other => other != tap and gap_inside(tap, other, tower) < F64(limits.min_spacing))
+      .min_by(other => gap_inside(tap, other, tower))
+      .map(other => "{other.channel}")
+    "{tap.channel},{scanner},{socket},{tap.spot.face.name},{tap.spot.across},{tap.spot.up},"
+      + "{x},{y},{z},{columns.size},{limit},{is_corner},{columns.size > limit},{crowder else ""}"
+  })
+}
+
+test "the schedule's text is what measuring every cell and every pair of taps gives" (
+  sketch: Sketch,
+) {
+  layout = sketch.layout()
+  expect to_csv(Survey(layout)).lines()[1..].map(line => "{line}") == model_lines(layout)
 }
