@@ -23,6 +23,9 @@ Options is cli.Cli { layout as "LAYOUT", schedule as "SCHEDULE" }
 const time_to_stop = 5s
 const save_delay = 250ms
 
+// Each of these says what it may overwrite, and nothing else touches a file.
+claim never uses files except [Storage.open, Storage.save, schedule.export]
+
 data State { app: App, storage: Storage }
 
 // A save that fails is shown until one succeeds, and the work goes on meanwhile.

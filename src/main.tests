@@ -142,6 +142,30 @@ test "an export doesn't replace a layout that was named by mistake" with scenari
   })
 }
 
+test "an export replaces an empty file or a schedule, and nothing else" with scenarios {
+  header = "channel,scanner,port,face,from_left_mm,from_base_mm,x_mm,y_mm,z_mm,area_mm2,max_area_mm2,near_corner,too_large,too_close_to"
+  (contents, is_replaced) = each(
+    ("", true),
+    ("{header}\n7,1,7\n", true),
+    ("{header},notes\r\n", false),
+    ("channel,pressure\r\n", false),
+    ("\n{header}\r\n", false),
+  )
+  on_machine(() => {
+    write_file("taps.csv", contents)
+    press(start(), "e", if is_replaced { "Exported 0 taps." } else { "isn't a schedule" })
+    expect read_file("taps.csv") == if is_replaced { "{header}\r\n" } else { contents }
+  })
+}
+
+test "a layout that can't be read isn't taken for a new one" with scenarios {
+  on_machine(() => {
+    write_file("tower.json/notes.txt", "a folder")
+    outcome = run_command(arguments)
+    expect outcome.exit_code == 1 and outcome.stderr.contains("can't open the layout")
+  })
+}
+
 test "an export that fails says so" with scenarios {
   on_machine(() => {
     editor = start()

@@ -140,6 +140,20 @@ pub data NotASchedule {}
 
 // Only an earlier schedule is replaced, so a slip on the command line can't destroy a layout.
 pub fn export(survey: Survey, path: Path) {
+  claim never uses files except [file_changes.snapshot, file_changes.Snapshot.replace_if_unchanged]
+  claim before file_changes.Snapshot.replace_if_unchanged(seen, target, written, _) {
+    target == path
+      and written == to_csv(survey).bytes
+      and any file_changes.snapshot(from, _) returned found {
+        from == path and found.bytes == seen.bytes
+      }
+      and if seen.bytes is some(found) {
+        found.is_empty() or first_line(found) == first_line(written)
+      }
+  }
+
+  claim if succeeds { file_changes.Snapshot.replace_if_unchanged returned _ }
+
   schedule = to_csv(survey)
   current = file_changes.snapshot(path)
   if current.bytes is some(contents)

@@ -2,7 +2,7 @@
 import file_changes
 import io
 import json
-import ./layout { Layout, Plan, Refusal }
+import ./layout { Layout, Plan, Refusal, plan_reads_back }
 
 pub data Unreadable { message: Text }
 
@@ -17,12 +17,25 @@ pub type Storage {
 // Reads the file, if it's there. A file may have been edited by hand, so it has to pass the same
 // checks as an edit.
 pub fn Storage.open(path: Path) -> Storage {
+  claim never uses files except [io.read]
+
+  // Only a missing file starts a new layout. Any other is opened as it is, or not at all.
+  claim if succeeds {
+    match result.saved {
+      none => result.own_contents.is_empty()
+        and any io.read(from, _) failed io.Error(e) { from == path and e.reason is :missing }
+      some(opened) => any io.read(from, _) returned contents {
+        from == path and result.own_contents == [contents] and from_json(contents) == opened
+      }
+    }
+  }
+
   contents = io.read(path) catch e {
     if e.reason is :missing { return Storage { saved: none, own_contents: [] } }
     fail Unreadable { message: "{e}" }
   }
 
-  saved = Layout.from_plan(json.decode_saved<Plan>(contents)) catch e {
+  saved = from_json(contents) catch e {
     reason = match e {
       json.Error(problem) if problem.path.is_empty() => "{problem}"
       json.Error(problem) => "{problem.path}: {problem.reason}"
@@ -39,6 +52,37 @@ pub fn Storage.is_behind(self, layout: Layout) -> Bool { @saved != layout }
 
 // Fails with `changed`, and writes nothing, if someone else has saved to the file.
 pub fn Storage.save(edit self, path: Path, layout: Layout) {
+  claim never uses files except [file_changes.snapshot, file_changes.Snapshot.replace_if_unchanged]
+
+  // It writes this layout, and only over nothing or what this run has read or written itself.
+  claim before file_changes.Snapshot.replace_if_unchanged(seen, target, written, _) {
+    target == path
+      and written == to_json(layout).bytes
+      and any file_changes.snapshot(from, _) returned found {
+        from == path and found.bytes == seen.bytes
+      }
+      and if seen.bytes is some(found) { (old @own_contents).has(found) }
+  }
+
+  claim every contents in @own_contents {
+    (old @own_contents).has(contents) or contents == to_json(layout).bytes
+  }
+
+  // A layout counts as saved only once it has been written.
+  claim succeeds == (@saved == layout)
+  claim if succeeds {
+    old @saved == layout or file_changes.Snapshot.replace_if_unchanged returned _
+  }
+
+  // After a write that failed, the file may have either layout, so neither counts as saved.
+  claim if fails {
+    if file_changes.Snapshot.replace_if_unchanged called {
+      @saved is none
+    } else {
+      @saved == old @saved
+    }
+  }
+
   if not @is_behind(layout) { return }
 
   current = file_changes.snapshot(path)
@@ -54,3 +98,12 @@ pub fn Storage.save(edit self, path: Path, layout: Layout) {
 }
 
 pub fn to_json(layout: Layout) -> Text { "{json.pretty(json.encode(layout.plan()))}\n" }
+
+fn from_json(contents: [u8]) -> Layout { Layout.from_plan(json.decode_saved<Plan>(contents)) }
+
+// What's saved can always be opened, and is the same layout.
+pub proof fn file_reads_back(layout: Layout) {
+  claim from_json(to_json(layout)) == layout
+
+  plan_reads_back(layout)
+}
