@@ -24,7 +24,7 @@ const time_to_stop = 5s
 const save_delay = 250ms
 
 // Each of these says what it may overwrite, and nothing else touches a file.
-claim never uses files except [Storage.open, Storage.save, schedule.export]
+claim never uses files except [Storage.open, Storage.save, Storage.finish, schedule.export]
 
 data State { app: App, storage: Storage }
 
@@ -68,6 +68,11 @@ fn run_on_screen(edit state: State, layout_path: Path, schedule_path: Path) -> u
 }
 
 fn main() -> u8 {
+  // Once the editor has run, it never exits with 0 unless the last save has succeeded.
+  claim if result == 0 {
+    after run_on_screen(_, _, _) returned _ { Storage.finish returned _ }
+  }
+
   options = cli.read<Options>("taplayout") catch e { return cli.report(e) }
   path = options.layout.path()
   opened = Storage.open(path) catch e {
@@ -80,7 +85,7 @@ fn main() -> u8 {
   }
 
   layout = state.app.survey.layout
-  state.storage.save(path, layout) catch e {
+  state.storage.finish(path, layout) catch e {
     Console.print(storage.to_json(layout))
     return io.report(1, "taplayout: can't save the layout, so it's printed above: {e}")
   }

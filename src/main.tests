@@ -6,7 +6,8 @@ import tasks
 import unix { FakeTerminal }
 import extra/tui
 import server/scenarios {
-  HostProcess, becomes_true, main_host, read_file, run_command, start_command, write_file,
+  HostProcess, becomes_true, main_host, read_file, remove_file, run_command, start_command,
+  write_file,
 }
 import ./layout { Plan }
 
@@ -83,6 +84,46 @@ test "two editors on one file don't overwrite each other" with scenarios {
     press(second, "t", "NOT SAVED")
     expect finish(second) == 1 and second.terminal_output().contains(`"channel": 1`)
     expect finish(first) == 0 and saved_taps() == 5
+  })
+}
+
+test "work that's overwritten after its last save is printed at the end" with scenarios {
+  on_machine(() => {
+    editor = start()
+    press(editor, "r\r", "5 taps")
+    expect becomes_true(1s, () => saved_taps() == 5)
+    write_file("tower.json", "another's")
+    expect finish(editor) == 1 and editor.terminal_output().contains(`"channel": 5`)
+    expect read_file("tower.json") == "another's"
+  })
+}
+
+test "work that's deleted after its last save is saved again at the end" with scenarios {
+  on_machine(() => {
+    editor = start()
+    press(editor, "r\r", "5 taps")
+    expect becomes_true(1s, () => saved_taps() == 5)
+    remove_file("tower.json")
+    expect finish(editor) == 0 and saved_taps() == 5
+  })
+}
+
+test "a run that only looks has nothing to lose, whoever changes the file" with scenarios {
+  on_machine(() => {
+    expect finish(start(), "tq") == 0
+    viewer = start()
+    expect finish(start(), "lltq") == 0
+    expect finish(viewer) == 0 and saved_taps() == 2
+  })
+}
+
+test "work that's already saved needs no room at the end" with scenarios {
+  on_machine(() => {
+    editor = start()
+    press(editor, "t", "1 tap")
+    expect becomes_true(1s, () => saved_taps() == 1)
+    main_host().edit_disk(disk => disk.free_bytes = 0)
+    expect finish(editor) == 0 and saved_taps() == 1
   })
 }
 

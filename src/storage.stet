@@ -12,6 +12,7 @@ pub type Storage {
   // What this run read or wrote. There are several after a failed save, which may have gone
   // through.
   own_contents: List<List<u8>>,
+  has_written: Bool = false,
 }
 
 // Reads the file, if it's there. A file may have been edited by hand, so it has to pass the same
@@ -70,6 +71,7 @@ pub fn Storage.save(edit self, path: Path, layout: Layout) {
 
   // A layout counts as saved only once it has been written.
   claim succeeds == (@saved == layout)
+  claim @has_written == (old @has_written or (succeeds and old @saved != layout))
   claim if succeeds {
     old @saved == layout or file_changes.Snapshot.replace_if_unchanged returned _
   }
@@ -94,7 +96,30 @@ pub fn Storage.save(edit self, path: Path, layout: Layout) {
   @saved = none
   @own_contents.push_unique(contents)
   current.replace_if_unchanged(path, contents)
-  (@saved, @own_contents) = (layout, [contents])
+  (@saved, @own_contents, @has_written) = (layout, [contents], true)
+}
+
+// The last save of a run. The file may have been deleted or overwritten since this run wrote it,
+// and then the work would be lost with the program.
+pub fn Storage.finish(edit self, path: Path, layout: Layout) {
+  claim never uses files except [file_changes.snapshot, Storage.save]
+  claim before Storage.save(_, target, written) { target == path and written == layout }
+  claim if succeeds { @saved == layout }
+
+  // If this run has any work to lose, it has just been written, or just been seen in the file.
+  claim if succeeds and (old @has_written or old @saved != layout) {
+    file_changes.Snapshot.replace_if_unchanged returned _
+      or any file_changes.snapshot(from, _) returned found {
+        from == path and found.bytes is some(contents) and contents == to_json(layout).bytes
+      }
+  }
+
+  if @has_written and not @is_behind(layout) {
+    found = file_changes.snapshot(path)
+    if found.bytes != to_json(layout).into_bytes() { @saved = none }
+  }
+
+  @save(path, layout)
 }
 
 pub fn to_json(layout: Layout) -> Text { "{json.pretty(json.encode(layout.plan()))}\n" }
