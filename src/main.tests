@@ -6,8 +6,8 @@ import tasks
 import unix { FakeTerminal }
 import extra/tui
 import server/scenarios {
-  HostProcess, becomes_true, main_host, read_file, remove_file, run_command, start_command,
-  write_file,
+  HostProcess, becomes_true, main_host, power_loss, read_file, remove_file, run_command,
+  start_command, write_file,
 }
 import ./layout { Plan }
 
@@ -84,6 +84,48 @@ test "two editors on one file don't overwrite each other" with scenarios {
     press(second, "t", "NOT SAVED")
     expect finish(second) == 1 and second.terminal_output().contains(`"channel": 1`)
     expect finish(first) == 0 and saved_taps() == 5
+  })
+}
+
+test "of editors that save at the same time, one is kept and the others say so" with scenarios {
+  on_machine(() => {
+    expect finish(start()) == 0
+    editors = [start(), start(), start()]
+    keys = ["tq", "r[[[\rq", "r[[\rq"]  // These place one, two and three taps.
+    codes = simulate(only: [], () => tasks.map_index(3, i => finish(editors[i], keys[i])))
+    winner = (saved_taps() else panic("there's a layout")) - 1
+    expect codes.count(code => code == 0) == 1
+    for i, editor in editors {
+      expect codes[i] == if i == winner { 0 } else { 1 }
+      expect editor.terminal_output().contains("\"channel\": {i + 1}") == (i != winner)
+    }
+  })
+}
+
+test "whatever fails, each file is the old one or the new one, and 0 means saved" with scenarios {
+  on_machine(() => {
+    expect finish(start(), "f200\rteq") == 0
+    (old_layout, old_schedule) = (read_file("tower.json"), read_file("taps.csv"))
+    keys = "kkr\req"
+    expect finish(start(), keys) == 0
+    (new_layout, new_schedule) = (read_file("tower.json"), read_file("taps.csv"))
+    expect new_layout != old_layout and new_schedule != old_schedule
+
+    // Moving up and removing the row's five taps puts both files back as they were.
+    expect finish(start(), "kkxlllllxllllxllllxlllllxeq") == 0
+    expect (read_file("tower.json"), read_file("taps.csv")) == (old_layout, old_schedule)
+
+    editor = start()
+    code = simulate(() => {
+      editor.type_text(keys)
+      editor.wait_for_exit(1h)
+    })
+
+    power_loss()
+    expect read_file("tower.json") == new_layout
+      or (read_file("tower.json") == old_layout and code != 0)
+    expect [old_schedule, new_schedule].has(read_file("taps.csv"))
+    expect finish(start()) == 0
   })
 }
 
