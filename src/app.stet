@@ -88,6 +88,14 @@ pub fn App.selected(self) -> Tap? {
 // Every edit of the layout goes through here. `change` edits a draft and says what it did, and the
 // draft is dropped if it's refused.
 fn App.apply<E>(edit self, change: fn(edit Layout) -> Text fails E) {
+  // What's refused changes nothing, and whatever changes the layout can be undone.
+  claim if fails { self == old self }
+  claim if @survey.layout == old @survey.layout {
+    @past == old @past and @undone == old @undone
+  } else {
+    is_pushed(@past, old @past, old @survey.layout) and @undone.is_empty()
+  }
+
   var draft = copy @survey.layout
   report = change(edit draft)
   @notice = :done(report)
@@ -98,13 +106,31 @@ fn App.apply<E>(edit self, change: fn(edit Layout) -> Text fails E) {
   @show(draft)
 }
 
+spec fn is_pushed(stack: [Frozen<Layout>], rest: [Frozen<Layout>], top: Layout) -> Bool {
+  stack.size == rest.size + 1 and stack[..rest.size] == rest and stack[rest.size] == top
+}
+
 pub fn App.undo(edit self) {
+  claim if (old @past).is_empty() {
+    @survey == old @survey and @past == old @past and @undone == old @undone
+  } else {
+    is_pushed(old @past, @past, @survey.layout)
+      and is_pushed(@undone, old @undone, old @survey.layout)
+  }
+
   earlier = @past.pop() else return @complain("There's nothing to undo.")
   @undone.push(Frozen.of(@survey.layout))
   @show(earlier)
 }
 
 pub fn App.redo(edit self) {
+  claim if (old @undone).is_empty() {
+    @survey == old @survey and @past == old @past and @undone == old @undone
+  } else {
+    is_pushed(old @undone, @undone, @survey.layout)
+      and is_pushed(@past, old @past, old @survey.layout)
+  }
+
   later = @undone.pop() else return @complain("There's nothing to redo.")
   @past.push(Frozen.of(@survey.layout))
   @show(later)
@@ -269,6 +295,14 @@ pub fn App.submit(edit self) {
 }
 
 fn App.carry_out(edit self, filled: Form) {
+  claim if fails { @survey.layout == old @survey.layout }
+
+  // A new setup never drops, moves or renumbers a tap or a rib.
+  claim if filled.purpose is :setup {
+    @survey.layout.taps == old @survey.layout.taps
+      and @survey.layout.ribs == old @survey.layout.ribs
+  }
+
   tower = @survey.layout.tower
   match filled.purpose {
     :setup => {
