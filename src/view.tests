@@ -1,5 +1,6 @@
 // A Session runs the view with no terminal.
-import ./layout { Layout, Limits }
+import ./layout { Layout, Limits, Plan, Tap }
+import ./rib { Rib }
 import ./tower { Face, Spot, Tower }
 
 // The editor, and the terminal that it's on.
@@ -221,5 +222,141 @@ test "whatever is typed, the cursor stays on the wall and the patches cover each
       expect patches.is_empty()
         or patches.sum(patch => patch.area) == tower.face_width(face) * tower.height
     }
+  }
+}
+
+// With so few places, the steps often meet each other's taps and ribs.
+type Quarter = Int where 0 <= it <= 3
+data Place { face: Face, column: Quarter, row: Quarter }
+
+fn Place.spot(self) -> Spot {
+  Spot { face: @face, across: 2 + 4 * @column, up: 2 + 4 * @row }
+}
+
+type Step =
+  | place(Place)
+  | lay_row(Face, Quarter)
+  | remove(Place)
+  | move(Place, Place)
+  | connect(Place, Quarter)
+  | renumber
+  | add_rib(Place, is_floor: Bool)
+  | remove_rib(Place)
+  | set_clearance(Quarter)
+  | undo
+  | redo
+
+fn Desk.press_at(edit self, place: Place, keys: Str) {
+  @state.cursor = place.spot()
+  @press(keys)
+}
+
+fn Desk.take_step(edit self, step: Step) {
+  match step {
+    :place(place) => @press_at(place, "t")
+    :lay_row(face, row) => @press_at(Place { face, column: 0, row }, "r\r")
+    :remove(place) => @press_at(place, "x")
+    :move(from, to) => {
+      @press_at(from, "m")
+      @press_at(to, "\r")
+    }
+    :connect(place, channel) => @press_at(place, "c{channel}\r")
+    :renumber => @press("N")
+    :add_rib(place, is_floor) => @press_at(place, if is_floor { "f\r" } else { "v\r" })
+    :remove_rib(place) => @press_at(place, "X")
+    :set_clearance(clearance) => @press("s\t\t\t\t{clearance}\r")
+    :undo => @press("u")
+    :redo => @press("U")
+  }
+
+  @press("\x1b")  // This leaves a form, a row or a move that was refused.
+}
+
+// A plain model of the editor, for a 16 mm cube whose walls and ribs are 1 mm thick. It makes each
+// edit without looking, and then keeps it only if the whole plan is still allowed.
+const cube = Tower { width: 16, depth: 16, height: 16, wall: 1, clearance: 1 }
+
+fn is_allowed(plan: Plan) -> Bool {
+  gap = plan.tower.clearance
+  plan.taps.all(tap => {
+    spot = tap.spot
+    [spot.across, spot.up].all(offset => 1 + gap <= offset <= 15 - gap)
+      and plan.taps.count(other => other.spot == spot or other.channel == tap.channel) == 1
+      and plan.ribs.all(rib => match rib.course {
+        :floor => (spot.up - rib.center).abs() > gap
+        :upright(face) => face != spot.face or (spot.across - rib.center).abs() > gap
+      })
+  })
+}
+
+fn kept_if_allowed(plan: Plan, take draft: Plan) -> Plan {
+  draft.taps.sort_by(tap => (Int(tap.spot.face), -tap.spot.up, tap.spot.across))
+  if is_allowed(draft) { draft } else { plan }
+}
+
+fn with_tap(plan: Plan, place: Place) -> Plan {
+  var channel = 1
+  while plan.taps.any(tap => tap.channel == channel) { channel += 1 }
+  kept_if_allowed(plan, Plan { ..plan, taps: plan.taps + [Tap { spot: place.spot(), channel }] })
+}
+
+fn nearest(plan: Plan, place: Place) -> Int? {
+  spot = place.spot()
+  tap = try plan.taps
+    .filter(tap => tap.spot.face == spot.face)
+    .min_by(tap => (tap.spot.across - spot.across).pow(2) + (tap.spot.up - spot.up).pow(2))
+  plan.taps.find(tap)
+}
+
+fn rib_at(place: Place, is_floor: Bool) -> Rib {
+  if is_floor {
+    return Rib { course: :floor, center: place.spot().up, thickness: 1 }
+  }
+
+  Rib { course: :upright(place.face), center: place.spot().across, thickness: 1 }
+}
+
+fn edited(plan: Plan, step: Step) -> Plan {
+  var draft = copy plan
+  match step {
+    :place(place) => draft = with_tap(draft, place)
+    :lay_row(face, row) => for column in 0..4 {
+      draft = with_tap(draft, Place { face, column, row })
+    }
+    :remove(place) => if nearest(plan, place) is some(at) { draft.taps.remove(at) }
+    :move(from, to) => if nearest(plan, from) is some(at) { draft.taps[at].spot = to.spot() }
+    :connect(place, channel) => if channel > 0 and nearest(plan, place) is some(at) {
+      draft.taps[at].channel = channel
+    }
+    :renumber => for at in 0..draft.taps.size { draft.taps[at].channel = at + 1 }
+    :add_rib(place, is_floor) => draft.ribs.push_unique(rib_at(place, is_floor))
+    :remove_rib(place) => {
+      here = [rib_at(place, true), rib_at(place, false)]
+      if plan.ribs.find_last_where(rib => here.has(rib)) is some(at) { draft.ribs.remove(at) }
+    }
+    :set_clearance(clearance) => if clearance > 0 { draft.tower.clearance = clearance }
+    :undo | :redo => {}
+  }
+
+  kept_if_allowed(plan, draft)
+}
+
+test "the keys edit, undo and redo as a plain model does" (steps: List<Step>) {
+  var desk = Desk.new(cube, (40, 12))
+  desk.press("r[")  // A row has four taps from here on.
+  desk.press("\x1b")
+  var versions: List<Plan> = [Layout.new(cube).plan()], current = 0
+  for step in steps.first_items(30) {
+    desk.take_step(step)
+    if step is :undo { current = max(current - 1, 0) }
+    if step is :redo { current = min(current + 1, versions.size - 1) }
+    next = edited(versions[current], step)
+    if next != versions[current] {
+      current += 1
+      versions.truncate(current)
+      versions.push(next)
+    }
+
+    expect desk.state.survey.layout.plan() == versions[current]
   }
 }
