@@ -1,6 +1,8 @@
 // A Session runs the view with no terminal.
+import ./helpers { Sketch }
 import ./layout { Layout, Limits, Plan, Tap }
 import ./rib { Rib }
+import ./schedule
 import ./tower { Face, Spot, Tower }
 
 // The editor, and the terminal that it's on.
@@ -86,6 +88,17 @@ test "two taps that meet inside a corner are both flagged, at opposite ends of t
   expect desk.screen.contains("│!··") and desk.screen.contains("··!│")
   expect desk.screen.contains("2 too close")
   expect desk.screen.contains("Tap 1 on the south face is 2.8 mm from it inside")
+}
+
+test "the top line counts the taps and flags that the schedule lists" (sketch: Sketch) {
+  var desk = Desk { state: App.new(sketch.layout()), session: ui.Session.new((80, 24)) }
+  desk.press("")
+  rows = schedule.to_csv(desk.state.survey).lines()[1..].map(line => "{line}")
+  too_large = rows.count(row => row.split(',').get(12) == "true")
+  too_close = rows.count(row => not row.ends_with(","))
+  taps = rows.size.with_noun("tap", "taps")
+  expect desk.screen.lines()[0]
+    .contains(" · {taps} · {too_large} too large · {too_close} too close")
 }
 
 test "g goes to an exact point, if that's on the face" {

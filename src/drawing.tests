@@ -1,0 +1,60 @@
+import ./helpers { Sketch }
+
+// Draws all of a small tower at the closest zoom: 1 mm to a column, and 2 mm to a row. Returns each
+// character with its style, by row and then by column.
+fn drawn(state: App) -> List<List<(Char, Style)>> {
+  var frame = Frame.new((120, 20))
+  draw(edit frame, App { ..state, zoom: 0 })
+  frame.runs()
+    .map(runs => runs.flat_map(run => run.text.char_list().map(glyph => (glyph, run.style))))
+}
+
+// Returns the row and the column at which `drawn` has a spot. A tap is never on the roof's line.
+fn position(spot: Spot, state: App) -> (Int, Int) {
+  tower = state.survey.layout.tower
+  left = [0, tower.width, tower.width + tower.depth, 2 * tower.width + tower.depth][Int(spot.face)]
+  roof = tower.height.ceil_div(2)
+  (1 + max(roof - spot.up.ceil_div(2), 1), gutter + left + spot.across)
+}
+
+// In a terminal's cube of 216 colors, these have red and no green or blue.
+fn is_red(style: Style) -> Bool { style.background is :numbered(52 | 88 | 124 | 160 | 196) }
+
+test "a piece of wall is red just when its nearest tap's patch is too large" (sketch: Sketch) {
+  state = App.new(sketch.layout())
+  (screen, tower, patches) = (drawn(state), state.survey.layout.tower, state.survey.patches())
+  marks = patches.map(patch => position(patch.tap.spot, state)) + [position(state.cursor, state)]
+  for face in Face.all {
+    here = patches.filter(patch => patch.tap.spot.face == face)
+    for up in 2..tower.height by 2 {
+      for across in 1..tower.face_width(face) {
+        (row, column) = position(Spot { face, across, up }, state)
+        if marks.has((row, column)) { continue }
+        nearest = here.min_by(patch => {
+          (2 * (across - patch.tap.spot.across) + 1).pow(2)
+            + (2 * (up - patch.tap.spot.up) + 1).pow(2)
+        })
+
+        (glyph, style) = screen[row][column]
+        is_too_large = nearest is some(patch) and patch.area > patch.max_area
+        expect is_red(style) == is_too_large and glyph != if is_too_large { ' ' } else { '·' }
+      }
+    }
+  }
+}
+
+test "a tap's mark shows the worst flag of those that share its character" (sketch: Sketch) {
+  state = App.new(sketch.layout())
+  (screen, patches) = (drawn(state), state.survey.patches())
+  for patch in patches {
+    (row, column) = position(patch.tap.spot, state)
+    sharing = patches.filter(other => position(other.tap.spot, state) == (row, column))
+    (glyph, style) = screen[row][column]
+    if sharing.any(other => other.crowded_by is not none) {
+      expect glyph == '!'
+    } else {
+      expect glyph is '●' | '◉'
+      expect is_red(style) == sharing.any(other => other.area > other.max_area)
+    }
+  }
+}
