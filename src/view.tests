@@ -354,12 +354,12 @@ fn edited(plan: Plan, step: Step) -> Plan {
   kept_if_allowed(plan, draft)
 }
 
-test "the keys edit, undo and redo as a plain model does" (steps: List<Step>) {
+fn check_against_model(steps: [Step]) {
   var desk = Desk.new(cube, (40, 12))
   desk.press("r[")  // A row has four taps from here on.
   desk.press("\x1b")
   var versions: List<Plan> = [Layout.new(cube).plan()], current = 0
-  for step in steps.first_items(30) {
+  for step in steps {
     desk.take_step(step)
     if step is :undo { current = max(current - 1, 0) }
     if step is :redo { current = min(current + 1, versions.size - 1) }
@@ -372,4 +372,27 @@ test "the keys edit, undo and redo as a plain model does" (steps: List<Step>) {
 
     expect desk.state.survey.layout.plan() == versions[current]
   }
+}
+
+// A few random steps seldom build much, so half of the runs begin with these.
+const opening: List<Step> = [
+  :add_rib(Place { face: :south, column: 1, row: 0 }, false),
+  :add_rib(Place { face: :south, column: 2, row: 0 }, false),
+  :add_rib(Place { face: :south, column: 0, row: 1 }, true),
+  :add_rib(Place { face: :south, column: 0, row: 2 }, true),
+  :lay_row(:south, 0),
+  :lay_row(:east, 3),
+  :lay_row(:north, 0),
+  :lay_row(:west, 3),
+]
+
+test "the keys edit, undo and redo as a plain model does" (is_busy: Bool, steps: List<Step>) {
+  check_against_model(
+    if is_busy { opening + steps.first_items(30) } else { copy steps.first_items(30) }
+  )
+}
+
+test "X removes just the rib at the cursor, and m can reach any place" {
+  place = Place { face: :south, column: each(0..4), row: each(0..4) }
+  check_against_model(opening + [:remove_rib(place), :move(Place { ..place, face: :east }, place)])
 }
