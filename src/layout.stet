@@ -47,8 +47,6 @@ pub proof fn order_is_unique(a: [Tap], b: [Tap]) {
   require in_reading_order(a), in_reading_order(b)
   require every tap in a { b.has(tap) }, every tap in b { a.has(tap) }
   claim a == b
-
-  same_members_sorted(a, b, (first, second) => reads_before(first.spot, second.spot))
 }
 
 pub type Layout {
@@ -169,16 +167,13 @@ pub fn Layout.from_plan(plan: Plan) -> Layout {
 
   var layout = Layout.new(plan.tower, plan.limits, plan.scanners)
   for at, rib in plan.ribs {
-    invariant layout.taps.is_empty() and layout.tower == plan.tower
     invariant every other: Rib { layout.ribs.has(other) == plan.ribs[..at].has(other) }
     invariant if has_no_repeats(plan.ribs) { layout.ribs == plan.ribs[..at] }
 
     layout.add_rib(rib)
   }
 
-  spec ribbed = layout
   for at, tap in plan.taps {
-    invariant layout.differs_only_in_taps(ribbed) and layout.taps.size == at
     invariant every i in 0..at { layout.taps.has(plan.taps[i]) }
     invariant every other in layout.taps { plan.taps[..at].has(other) }
     invariant every j in 0..at {

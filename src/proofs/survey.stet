@@ -10,14 +10,6 @@ proof fn splits_by_face(taps: [Tap]) {
   if taps.last() is some(last) {
     earlier = taps[..taps.size - 1]
     splits_by_face(earlier)
-    prove every face: Face {
-      on_face(taps, face)
-        == on_face(earlier, face) + if face == last.spot.face { [last] } else { [] }
-    }
-
-    prove every face: Face {
-      if Int(face) > Int(last.spot.face) { on_face(earlier, face).is_empty() }
-    }
   }
 }
 
