@@ -92,7 +92,11 @@ test "of editors that save at the same time, one is kept and the others say so" 
     expect finish(start()) == 0
     editors = [start(), start(), start()]
     keys = ["tq", "r[[[\rq", "r[[\rq"]  // These place one, two and three taps.
-    codes = simulate(only: [], () => tasks.map_index(3, i => finish(editors[i], keys[i])))
+    codes = simulate(only: [], () => tasks.map_index(3, i => {
+      editors[i].type_text(keys[i])
+      editors[i].wait_for_exit(1m)  // Saves take turns, and one can wait seconds for its own.
+    }))
+
     winner = (saved_taps() else panic("there's a layout")) - 1
     expect codes.count(code => code == 0) == 1
     for i, editor in editors {
