@@ -6,6 +6,8 @@
 - **Which edges are corners?** The four vertical ones. The roof line doesn't get the tighter limit.
 - **When is a patch near a corner?** When any of its cells is in the corner zone, even if its tap
   isn't. That's the stricter reading.
+- **How deep is a rib?** That isn't recorded, so an upright blocks only the face that it's behind. A
+  deep one beside a corner could be in the way of a hole in the next face, which isn't refused.
 - **What are the limits?** The spec gives no numbers, so they're all settings of the layout.
 
 ## Rules that must always hold

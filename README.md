@@ -67,18 +67,56 @@ It has a line for each tap, face by face from the top down.
 | `too_close_to` | The channel of the nearest tap that's too close, if there is one |
 
 ## What's proved
+**Patches and flags**
 - A patch's area is the number of 1 mm cells on its face that are nearest to its tap, among the taps
-  on that face. So none wraps around a corner.
+  on that face. So none wraps around a corner. A tied cell goes to the higher tap, or the left one.
 - The patches on a tapped face add up exactly to its area.
 - A patch counts as too large just when it's over the usual limit, or has a cell in a corner zone
   and is over the corner limit.
 - A tap counts as too close just when the inner end of its hole is less than the minimum spacing
-  from another's, on the same face, around a corner or across the model.
-- No two taps share a channel, a scanner port or a hole. No hole is in a neighboring wall, or within
-  the clearance of a rib. That holds after any edit, and for a file that was edited by hand.
+  from another's, on the same face, around a corner or across the model. The nearest is named.
 
-The screen, the keys, the spacing of rows, undo, saving and the writing of the schedule are only
-tested. Overflow and indexes are checked at run time where they aren't proved.
+The screen is only tested: the colors and marks, the counts on the top line and the text below.
+
+**Edits**
+- No two taps share a channel, a scanner port or a hole. No hole is within the clearance of a rib
+  behind its face, a neighboring wall, the roof or the base. The taps stay in order, face by face
+  from the top down. That holds after any edit, and for a file that was edited by hand.
+- Placing, moving or reconnecting a tap, or adding a rib, is refused just when it would break one of
+  those rules or put a rib outside the tower, and then the layout is as it was.
+- Those edits, and removing a tap or a rib, leave every other tap and rib and the setup alone. A new
+  tap takes the lowest free channel. Renumbering changes only channels, and a new setup keeps every
+  tap and rib.
+- A row gets a tap at each of its spots that can be drilled, and nowhere else.
+- Undo brings back the layout from before an edit, and redo the one from after it.
+
+Which edit a key makes, the reading of a form and the even spacing of a row's spots are only tested.
+The editing keys are compared with a plain model, on generated sequences.
+
+**The schedule**
+- It has one line for each tap, in order, with that tap's position in both forms, its channel,
+  scanner and port, its patch's area and limit, and its flags.
+- No two lines have the same point or the same port, and a tapped face's lines add up to its area.
+
+That proof stops where each line is handed to the CSV writer. The text, with its header and the
+order of its columns, is only tested, against a slow model that measures every cell.
+
+**The files**
+- The text that's saved for a layout always opens, as exactly that layout. A file that reads as a
+  layout's JSON is refused just when a tap or a rib breaks a rule above. Otherwise all of its taps,
+  ribs and settings are kept, though a rib that's listed twice counts once.
+- A save goes ahead only if it finds no file, or what this run read or wrote. An export goes ahead
+  only if it finds no file, an empty one, or one with the schedule's first line. Picking out that
+  line is only tested. No other code touches a file.
+- Once the editor has run, the exit code is 0 only if the last save succeeded. If the run has work
+  to lose, that means that it has just been written, or just been seen in the file.
+
+It's only tested that the layout on the screen is the one that's saved and exported, that it's saved
+as you work, and that a kill, a power cut, a failing disk or another editor leaves a whole file. A
+program that writes the file in the instant before a save replaces it isn't noticed.
+
+The proofs are about calls that return. Overflow, indexes and the ranges of numbers are checked at
+run time where they aren't proved.
 
 Each edit works out every patch again. With 1,000 taps, that takes about 0.2 s on a 1 m cube and 2 s
 on a 10 m one. With 4,000 taps on the 10 m cube, it takes 17 s.
@@ -91,3 +129,4 @@ on a 10 m one. With 4,000 taps on the 10 m cube, it takes 17 s.
 | storage, schedule | The two files |
 | app, form | The editor's state |
 | sheet, drawing, view, main | The screen and the keys |
+| proofs/ | Lemmas for the survey's claims |
