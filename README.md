@@ -90,8 +90,9 @@ The screen is only tested: the colors and marks, the counts on the top line and 
 - A row gets a tap at each of its spots that can be drilled, and nowhere else.
 - Undo brings back the layout from before an edit, and redo the one from after it.
 
-Which edit a key makes, the reading of a form and the even spacing of a row's spots are only tested.
-The editing keys are compared with a plain model, on generated sequences.
+Which edit a key makes, that every key's edit is recorded for undo, the reading of a form and the
+even spacing of a row's spots are only tested. The editing keys are compared with a plain model, on
+generated sequences.
 
 **The schedule**
 - It has one line for each tap, in order, with that tap's position in both forms, its channel,

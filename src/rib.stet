@@ -9,6 +9,11 @@ pub data Rib { course: Course, center: Offset, thickness: Length }
 
 // Returns the most that a rib's center can be on this tower.
 pub fn Course.span(self, tower: Tower) -> Length {
+  // The claims that a rib is inside the tower measure by this.
+  claim if self is :floor { result == tower.height }
+  claim if self is :upright(:south | :north) { result == tower.width }
+  claim if self is :upright(:east | :west) { result == tower.depth }
+
   match self {
     :upright(face) => tower.face_width(face)
     :floor => tower.height
