@@ -132,6 +132,16 @@ test "a setup that's refused says why, and changes nothing" {
   expect desk.state == App { ..after("t").state, notice: none }
 }
 
+test "a rib at 12.5 isn't put at 125" {
+  desk = after("f12.5\r")
+  expect desk.state.survey.layout.ribs == []
+  expect desk.screen.contains("12.5") and desk.screen.contains("Center must be a whole number")
+}
+
+test "a number that's pasted into a form is used" {
+  expect after("v\x1b[200~70\r\n\x1b[201~\r").screen.contains("Added the rib at 70 across")
+}
+
 test "the cursor stays on a tower that shrinks" {
   expect after("g90\t390\rs50\t\t100\r").state.cursor == Spot { face: :south, across: 49, up: 99 }
 }
