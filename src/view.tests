@@ -142,6 +142,57 @@ test "a number that's pasted into a form is used" {
   expect after("v\x1b[200~70\r\n\x1b[201~\r").screen.contains("Added the rib at 70 across")
 }
 
+// A field of each form: the keys that reach it, and what it allows on the usual tower when there's
+// a tap at 5, 10 on the east face.
+table Question | keys: Str | low: Int | high: Int {
+  height       | "s\t\t"   | 15       | 10_000
+  up           | "g\t"     | 1        | 399
+  center       | "v"       | 0        | 100
+  channel      | "\tc"     | 1        | 99_999
+}
+
+fn Question.answer_in(self, state: App) -> Int? {
+  layout = state.survey.layout
+  match self {
+    :height => Int(layout.tower.height)
+    :up => Int(state.cursor.up)
+    :center => layout.ribs.first().map(rib => Int(rib.center))
+    :channel => Int(layout.taps[0].channel)
+  }
+}
+
+type Digit = Int where 0 <= it <= 9
+type Stroke = digit(Digit) | mark(u8) | other(Char)
+
+fn Stroke.character(self) -> Char {
+  marks = ".,-+ /em"
+  match self {
+    :digit(digit) => Char(u8(48 + digit))
+    :mark(choice) => Char(marks[choice % marks.size])
+    :other(any_char) => if any_char.is_unsafe_to_print() { '?' } else { any_char }
+  }
+}
+
+test "a form takes exactly the whole number that was typed or pasted, or else refuses" (
+  question: Question,
+  first: Stroke,
+  rest: List<Stroke>,
+  is_pasted: Bool,
+) {
+  typed = ([first] + rest.first_items(4)).map(stroke => "{stroke.character()}").join("")
+  var desk = after("\tt\x1b[Z{question.keys}")
+  before = copy desk.state
+  desk.press(if is_pasted { "\x1b[200~{typed}\x1b[201~\r" } else { "{typed}\r" })
+
+  meant = if is_pasted { typed.trim() } else { typed[..] }
+  if meant.parse_digits(10) is some(number) and question.low <= number <= question.high {
+    expect desk.state.mode is :browsing and question.answer_in(desk.state) == number
+  } else {
+    expect desk.state.mode is :filling(open) and not open.problem.is_empty()
+    expect desk.state.survey == before.survey and desk.state.cursor == before.cursor
+  }
+}
+
 test "the cursor stays on a tower that shrinks" {
   expect after("g90\t390\rs50\t\t100\r").state.cursor == Spot { face: :south, across: 49, up: 99 }
 }
