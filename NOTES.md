@@ -22,6 +22,7 @@
 
 ## Other rules
 - Lengths are whole millimeters, up to 10 m. A larger one is refused as a typing mistake.
+- A form shows all that's typed or pasted, and refuses anything but digits, such as 12.5 or 1,200.
 - A cell that's equally near two taps goes to the higher one, or at one height to the left one.
 - Cells over a rib belong to a patch like any others. A face with no taps has no patches or flags.
 - A hole's center must be at least the wall's thickness plus the clearance from each edge of its

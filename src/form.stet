@@ -23,21 +23,22 @@ pub table Entry   | label: Str                | unit: Str {
 
 pub type Purpose = setup | go_to | rib(Course) | channel(Tap)
 
-pub data Field { entry: Entry, digits: Text }
+// A field keeps all that's typed, and not just the digits, or 12.5 would be read as 125.
+pub data Field { entry: Entry, typed: Text }
 
 pub data Form {
   purpose: Purpose,
   title: Text,
   fields: List<Field>,
   focus: Size = 0,
-  is_typing: Bool = false,  // Until then, a digit replaces what the field has.
+  is_typing: Bool = false,  // Until then, typing replaces what the field has.
   problem: Text = "",
 }
 
 pub data Invalid { message: Text }
 
 fn fields(values: [(Entry, Int)]) -> List<Field> {
-  values.map(((entry, number)) => Field { entry, digits: "{number}" })
+  values.map(((entry, number)) => Field { entry, typed: "{number}" })
 }
 
 pub fn setup(plan: Plan) -> Form {
@@ -92,21 +93,25 @@ pub fn Form.move_focus(edit self, steps: Int) {
   @is_typing = false
 }
 
-pub fn Form.type_digit(edit self, digit: Char) {
-  if not @is_typing { @fields[@focus].digits.clear() }
-  @fields[@focus].digits.push_char(digit)
+pub fn Form.type_text(edit self, text: Str) {
+  if not @is_typing { @fields[@focus].typed.clear() }
+  @fields[@focus].typed.add(text)
   @is_typing = true
 }
 
-pub fn Form.erase_digit(edit self) {
-  _ = @fields[@focus].digits.pop()
+pub fn Form.erase_last(edit self) {
+  _ = @fields[@focus].typed.pop()
   @is_typing = true
 }
 
-// Reads a field, and fails unless it's from `low` to `high`.
+// Reads a field, and fails unless it's a whole number from `low` to `high`.
 pub fn Form.number(self, entry: Entry, low: Int, high: Int = Int.max_value()) -> Int {
   field = @fields.first_where(field => field.entry == entry) else panic("the form has this field")
-  if field.digits.to_int() is some(number) and low <= number <= high { return number }
+  if not field.typed.bytes.all(byte => byte.is_digit()) {
+    fail Invalid { message: "{entry.label} must be a whole number, in digits only." }
+  }
+
+  if field.typed.to_int() is some(number) and low <= number <= high { return number }
 
   range = if high == Int.max_value() { "a number from {low} up" } else { "from {low} to {high}" }
   fail Invalid { message: "{entry.label} must be {range}." }

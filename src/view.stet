@@ -211,7 +211,7 @@ fn form_dialog(edit state: App) {
     for index, field in shown.fields {
       ui.row(gap: 1, () => {
         ui.label(field.entry.label, width: :fixed(28))
-        ui.label(field.digits.pad_start(8), style: Style { reverse: index == shown.focus })
+        ui.label(field.typed.pad_start(8), style: Style { reverse: index == shown.focus })
         ui.label(field.entry.unit)
       })
     }
@@ -225,11 +225,18 @@ fn form_dialog(edit state: App) {
 }
 
 fn field_keys(edit open: Form) {
-  for digit in "0123456789".chars {
-    if ui.is_pressed(:char(digit)) { open.type_digit(digit) }
-  }
+  ui.on_event(event => {
+    match event {
+      :key(:char(character), :plain) => open.type_text("{character}")
+      :paste(text) => open.type_text(text.trim())
+      else => return false
+    }
 
-  if ui.is_pressed(:backspace) { open.erase_digit() }
+    true
+  })
+
+  // Some terminals send Ctrl-H for Backspace.
+  if ui.is_pressed(:backspace) or ui.is_pressed(:char('h'), mods: :ctrl) { open.erase_last() }
   if ui.is_pressed(:tab, help: "next") or ui.is_pressed(:down) { open.move_focus(1) }
   if ui.is_pressed(:tab, mods: :shift) or ui.is_pressed(:up) { open.move_focus(-1) }
 }

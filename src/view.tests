@@ -138,6 +138,11 @@ test "a rib at 12.5 isn't put at 125" {
   expect desk.screen.contains("12.5") and desk.screen.contains("Center must be a whole number")
 }
 
+test "a slip in a form can be erased, with either code that terminals send for Backspace" {
+  backspace = each("\x7f", "\x08")
+  expect after("f12½{backspace}0\r").screen.contains("Added the floor rib at 120 up")
+}
+
 test "a number that's pasted into a form is used" {
   expect after("v\x1b[200~70\r\n\x1b[201~\r").screen.contains("Added the rib at 70 across")
 }
@@ -283,7 +288,12 @@ test "whatever is typed, the cursor stays on the wall and the patches cover each
   var desk = Desk.new(Tower { width: 40, depth: 15, height: 60 }, (50, 12))
   desk.press("r\rkk")
   for choice in choices.first_items(60) {
-    events = desk.session.active_events()
+    var events = desk.session.active_events()
+    if desk.state.mode is :filling(_) {
+      // A form takes any character, so the session doesn't list these.
+      for digit in "0123456789".chars { events.push(:key(:char(digit), :plain)) }
+    }
+
     desk.session.send_event(events[choice % events.size])
     desk.press("")
     if desk.session.has_quit() { break }
