@@ -144,6 +144,19 @@ test "work that's overwritten after its last save is printed at the end" with sc
   })
 }
 
+test "undo doesn't take NOT SAVED away while the file is someone else's" with scenarios {
+  on_machine(() => {
+    editor = start()
+    press(editor, "r\r", "5 taps")
+    expect becomes_true(1s, () => saved_taps() == 5)
+    write_file("tower.json", "another's")
+    press(editor, "kt", "NOT SAVED")
+    press(editor, "u", "Tap 1 ")
+    _ = tasks.sleep(1s)
+    expect screen(editor).contains("NOT SAVED")
+  })
+}
+
 test "work that's deleted after its last save is saved again at the end" with scenarios {
   on_machine(() => {
     editor = start()
