@@ -76,14 +76,9 @@ pub fn Storage.save(edit self, path: Path, layout: Layout) {
     old @saved == layout or file_changes.Snapshot.replace_if_unchanged returned _
   }
 
-  // After a write that failed, the file may have either layout, so neither counts as saved.
-  claim if fails {
-    if file_changes.Snapshot.replace_if_unchanged called {
-      @saved is none
-    } else {
-      @saved == old @saved
-    }
-  }
+  // After a save that failed, the file may have either layout or someone else's. So none counts as
+  // saved, not even one that undo brings back.
+  claim if fails { @saved is none }
 
   if not @is_behind(layout) { return }
 
