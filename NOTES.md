@@ -37,8 +37,9 @@
   many scanners as the channels need.
 - Undo goes back as far as the start of this run.
 - A layout file that's damaged or breaks a rule isn't opened or changed, and the exit code is 1.
-- If a save fails, or someone else has changed the file, the top line says NOT SAVED and the save is
-  tried again. If it still fails at the end, the layout is printed and the exit code is 1.
+- If a save fails, or finds that someone else has changed the file, the top line says NOT SAVED until
+  a save succeeds, even if the edit is undone. If it still fails at the end, the layout is printed
+  and the exit code is 1.
 - A run that has saved looks at the file again as it ends. If the file is gone, it's saved again. If
   someone else has changed it, it's left alone, the layout is printed and the exit code is 1.
 - An export replaces only an empty file, or one that starts with a schedule's header line.

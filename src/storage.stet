@@ -82,13 +82,13 @@ pub fn Storage.save(edit self, path: Path, layout: Layout) {
 
   if not @is_behind(layout) { return }
 
+  @saved = none
   current = file_changes.snapshot(path)
   if current.bytes is some(contents) and not @own_contents.has(contents) {
     fail io.error(path, :changed)
   }
 
   contents = to_json(layout).into_bytes()
-  @saved = none
   @own_contents.push_unique(contents)
   current.replace_if_unchanged(path, contents)
   (@saved, @own_contents, @has_written) = (layout, [contents], true)
