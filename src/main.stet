@@ -2,6 +2,7 @@
 //
 // Lays out pressure taps on the unfolded faces of a wind tunnel model.
 import cli
+import file_changes
 import io
 import screen_io { ScreenIo }
 import system
@@ -25,6 +26,12 @@ const save_delay = 250ms
 
 // Each of these says what it may overwrite, and nothing else touches a file.
 claim never uses files except [Storage.open, Storage.save, Storage.finish, schedule.export]
+
+// Reading a pipe or a terminal would freeze the editor, so a save or an export only looks into what
+// it has just found to be a plain file, or missing.
+claim before file_changes.snapshot(path, _) {
+  last io.stat(path) returned found and if found is some(stat) { stat.kind is :file }
+}
 
 data State { app: App, storage: Storage }
 
