@@ -127,7 +127,7 @@ on a 10 m one. With 4,000 taps on the 10 m cube, it takes 17 s.
 |-|-|
 | tower, rib, layout, row | The model, and the edits that are allowed |
 | cells, spacing, survey | Patches and flags |
-| storage, schedule | The two files |
+| storage, schedule, plain_file | The two files |
 | app, form | The editor's state |
 | sheet, drawing, view, main | The screen and the keys |
 | proofs/ | Lemmas for the survey's claims |

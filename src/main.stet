@@ -29,7 +29,7 @@ claim never uses files except [Storage.open, Storage.save, Storage.finish, sched
 
 // Reading a pipe or a terminal would freeze the editor, so a save or an export only looks into what
 // it has just found to be a plain file, or missing.
-claim before file_changes.snapshot(path, _) {
+claim before file_changes.snapshot(path, _) inside Storage.save, Storage.finish, schedule.export {
   last io.stat(path) returned found and if found is some(stat) { stat.kind is :file }
 }
 

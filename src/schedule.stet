@@ -1,7 +1,9 @@
 // The tap schedule: a CSV file with each tap's drilling position, patch area and channel.
 import csv
 import file_changes
+import io
 import ./layout { Channel, Layout, Tap }
+import ./plain_file
 import ./spacing
 import ./survey { Patch, Survey, area_to_cover, cells_of }
 import ./tower { Face, Spot, Tower }
@@ -140,7 +142,11 @@ pub data NotASchedule {}
 
 // Only an earlier schedule is replaced, so a slip on the command line can't destroy a layout.
 pub fn export(survey: Survey, path: Path) {
-  claim never uses files except [file_changes.snapshot, file_changes.Snapshot.replace_if_unchanged]
+  claim never uses files except [
+    io.stat,
+    file_changes.snapshot,
+    file_changes.Snapshot.replace_if_unchanged,
+  ]
   claim before file_changes.Snapshot.replace_if_unchanged(seen, target, written, _) {
     target == path
       and written == to_csv(survey).bytes
@@ -155,7 +161,7 @@ pub fn export(survey: Survey, path: Path) {
   claim if succeeds { file_changes.Snapshot.replace_if_unchanged returned _ }
 
   schedule = to_csv(survey)
-  current = file_changes.snapshot(path)
+  current = plain_file.snapshot(path)
   if current.bytes is some(contents)
       and not contents.is_empty()
       and first_line(contents) != first_line(schedule) {

@@ -3,6 +3,7 @@ import file_changes
 import io
 import json
 import ./layout { Layout, Plan, Refusal, plan_reads_back }
+import ./plain_file
 
 pub data Unreadable { message: Text }
 
@@ -53,7 +54,11 @@ pub fn Storage.is_behind(self, layout: Layout) -> Bool { @saved != layout }
 
 // Fails with `changed`, and writes nothing, if someone else has saved to the file.
 pub fn Storage.save(edit self, path: Path, layout: Layout) {
-  claim never uses files except [file_changes.snapshot, file_changes.Snapshot.replace_if_unchanged]
+  claim never uses files except [
+    io.stat,
+    file_changes.snapshot,
+    file_changes.Snapshot.replace_if_unchanged,
+  ]
 
   // It writes this layout, and only over nothing or what this run has read or written itself.
   claim before file_changes.Snapshot.replace_if_unchanged(seen, target, written, _) {
@@ -83,7 +88,7 @@ pub fn Storage.save(edit self, path: Path, layout: Layout) {
   if not @is_behind(layout) { return }
 
   @saved = none
-  current = file_changes.snapshot(path)
+  current = plain_file.snapshot(path)
   if current.bytes is some(contents) and not @own_contents.has(contents) {
     fail io.error(path, :changed)
   }
@@ -97,7 +102,7 @@ pub fn Storage.save(edit self, path: Path, layout: Layout) {
 // The last save of a run. The file may have been deleted or overwritten since this run wrote it,
 // and then the work would be lost with the program.
 pub fn Storage.finish(edit self, path: Path, layout: Layout) {
-  claim never uses files except [file_changes.snapshot, Storage.save]
+  claim never uses files except [io.stat, file_changes.snapshot, Storage.save]
   claim before Storage.save(_, target, written) { target == path and written == layout }
   claim if succeeds { @saved == layout }
 
@@ -110,7 +115,7 @@ pub fn Storage.finish(edit self, path: Path, layout: Layout) {
   }
 
   if @has_written and not @is_behind(layout) {
-    found = file_changes.snapshot(path)
+    found = plain_file.snapshot(path)
     if found.bytes != to_json(layout).into_bytes() { @saved = none }
   }
 
