@@ -242,6 +242,13 @@ test "an export doesn't replace a layout that was named by mistake" with scenari
   })
 }
 
+test "an export doesn't take the name of a layout that hasn't been saved yet" with scenarios {
+  on_machine(() => {
+    editor = start_command("tower.json tower.json", has_terminal: true)
+    expect finish(editor, "teq") == 0 and saved_taps() == 1
+  })
+}
+
 test "an export replaces an empty file or a schedule, and nothing else" with scenarios {
   header = "channel,scanner,port,face,from_left_mm,from_base_mm,x_mm,y_mm,z_mm,area_mm2,max_area_mm2,near_corner,too_large,too_close_to"
   (contents, is_replaced) = each(
