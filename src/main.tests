@@ -1,4 +1,5 @@
 // These tests run the real main on a simulated machine, where waiting takes no time.
+import file_details
 import json
 import sockets { FakeSignals }
 import system { FakeDisk, FakeEnv, FakeLog, FakeStdin, FakeStdout }
@@ -245,6 +246,18 @@ test "an export doesn't replace a layout that was named by mistake" with scenari
 test "an export doesn't take the name of a layout that hasn't been saved yet" with scenarios {
   on_machine(() => {
     editor = start_command("tower.json tower.json", has_terminal: true)
+    expect finish(editor, "teq") == 0 and saved_taps() == 1
+  })
+}
+
+test "however the layout is named as the schedule, it's the layout that's kept" with scenarios {
+  names = each("tower.json ./tower.json", "tower.json link", "link tower.json")
+  state = each("new", "saved", "deleted")
+  on_machine(() => {
+    file_details.make_symlink("tower.json", "link")
+    editor = start_command(names, has_terminal: true)
+    if state != "new" { expect becomes_true(2s, () => saved_taps() == 0) }
+    if state == "deleted" { remove_file("tower.json") }
     expect finish(editor, "teq") == 0 and saved_taps() == 1
   })
 }
