@@ -25,7 +25,13 @@ const time_to_stop = 5s
 const save_delay = 250ms
 
 // Each of these says what it may overwrite, and nothing else touches a file.
-claim never uses files except [Storage.open, Storage.save, Storage.finish, schedule.export]
+claim never uses files except [
+  Storage.open,
+  Storage.save,
+  Storage.save_if_missing,
+  Storage.finish,
+  schedule.export,
+]
 
 // Reading a pipe or a terminal would freeze the editor, so a save or an export only looks into what
 // it has just found to be a plain file, or missing.
@@ -45,9 +51,17 @@ fn autosave(edit state: State, path: Path) {
   if not state.storage.is_behind(state.app.survey.layout) { state.app.save_problem = none }
 }
 
-fn export_if_wanted(edit editor: App, path: Path) {
+fn export_if_wanted(edit state: State, layout_path: Path, schedule_path: Path) {
+  edit editor = state.app
   if not replace(edit editor.wants_export, false) { return }
-  schedule.export(editor.survey, path) catch e {
+
+  // If both paths lead to one file, the export has to find the layout there, or it would take its
+  // place. Comparing the paths would miss a link to a file that's missing.
+  state.storage.save_if_missing(layout_path, editor.survey.layout) catch e {
+    editor.save_problem = "{e}"
+  }
+
+  schedule.export(editor.survey, schedule_path) catch e {
     return editor.complain(match e {
       io.Error(reason) => "Not exported: {reason}"
       schedule.NotASchedule(_) =>
@@ -65,7 +79,7 @@ fn run_on_screen(edit state: State, layout_path: Path, schedule_path: Path) -> u
     ui.run(edit state, options, (edit draft, edit provider) => with ui.View = edit provider {
       view.show(edit draft.app)
       autosave(edit draft, layout_path)
-      export_if_wanted(edit draft.app, schedule_path)
+      export_if_wanted(edit draft, layout_path, schedule_path)
     })
   })
 

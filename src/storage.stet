@@ -99,6 +99,19 @@ pub fn Storage.save(edit self, path: Path, layout: Layout) {
   (@saved, @own_contents, @has_written) = (layout, [contents], true)
 }
 
+// Saves the layout if its file is missing, whether that's new or has been deleted.
+pub fn Storage.save_if_missing(edit self, path: Path, layout: Layout) {
+  claim never uses files except [io.stat, Storage.save]
+  claim before Storage.save(_, target, written) { target == path and written == layout }
+  claim if succeeds {
+    io.stat(path) returned some(_) or file_changes.Snapshot.replace_if_unchanged returned _
+  }
+
+  if io.stat(path) is not none { return }
+  @saved = none
+  @save(path, layout)
+}
+
 // The last save of a run. The file may have been deleted or overwritten since this run wrote it,
 // and then the work would be lost with the program.
 pub fn Storage.finish(edit self, path: Path, layout: Layout) {
