@@ -10,7 +10,9 @@ import server/scenarios {
   HostProcess, becomes_true, main_host, power_loss, read_file, remove_file, run_command,
   start_command, write_file,
 }
+import ./helpers { at, layout_of }
 import ./layout { Plan }
+import ./tower { Face }
 
 const arguments = "tower.json taps.csv"
 
@@ -143,6 +145,26 @@ test "work that's overwritten after its last save is printed at the end" with sc
     expect finish(editor) == 1 and editor.terminal_output().contains(`"channel": 5`)
     expect read_file("tower.json") == "another's"
   })
+}
+
+// Opens a layout, gives its scanners 99 ports and quits, when someone else has overwritten its
+// file. Returns what's printed.
+fn printed_for(opened: Layout) -> Text {
+  write_file("tower.json", storage.to_json(opened))
+  editor = start()
+  write_file("tower.json", "another's")
+  expect finish(editor, "s\x1b[A99\rq") == 1
+  after_screen = editor.terminal_output().cut_text("\x1b[?1049l").1 else panic("it left the screen")
+  (from, to) = (after_screen.find('{') else 0, after_screen.find_last('}') else 0)
+  after_screen[from..to + 1]
+}
+
+// The rows that a text takes on an 80-column terminal.
+fn rows_for(text: Str) -> Int { text.lines().sum(line => max(line.size.ceil_div(80), 1)) }
+
+test "500 taps that can't be saved fit in the 2,000 lines that tmux keeps" with scenarios {
+  spots = List.filled_by(500, i => at(Face.all[i % 4], 10 + 10 * (i / 4 % 5), 10 + 15 * (i / 20)))
+  on_machine(() => { expect rows_for(printed_for(layout_of(spots))) < 2000 })
 }
 
 test "undo doesn't take NOT SAVED away while the file is someone else's" with scenarios {
