@@ -10,8 +10,8 @@ import server/scenarios {
   HostProcess, becomes_true, main_host, power_loss, read_file, remove_file, run_command,
   start_command, write_file,
 }
-import ./helpers { at, layout_of }
-import ./layout { Plan }
+import ./helpers { Sketch, at, layout_of }
+import ./layout { Plan, Scanners }
 import ./tower { Face }
 
 const arguments = "tower.json taps.csv"
@@ -165,6 +165,18 @@ fn rows_for(text: Str) -> Int { text.lines().sum(line => max(line.size.ceil_div(
 test "500 taps that can't be saved fit in the 2,000 lines that tmux keeps" with scenarios {
   spots = List.filled_by(500, i => at(Face.all[i % 4], 10 + 10 * (i / 4 % 5), 10 + 15 * (i / 20)))
   on_machine(() => { expect rows_for(printed_for(layout_of(spots))) < 2000 })
+}
+
+test "what's printed opens as the unsaved layout, and takes at most a row for each tap and rib" (
+  sketch: Sketch,
+) with scenarios {
+  unsaved = Plan { ..sketch.layout().plan(), scanners: Scanners { ports: 99 } }
+  on_machine(() => {
+    printed = printed_for(sketch.layout())
+    expect rows_for(printed) <= 4 + unsaved.taps.size + unsaved.ribs.size
+    write_file("tower.json", printed)
+    expect Storage.open("tower.json").saved?.plan() == unsaved
+  })
 }
 
 test "undo doesn't take NOT SAVED away while the file is someone else's" with scenarios {
