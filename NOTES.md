@@ -42,6 +42,7 @@
   and the exit code is 1.
 - A run that has saved looks at the file again as it ends. If the file is gone, it's saved again. If
   someone else has changed it, it's left alone, the layout is printed and the exit code is 1.
+- A printed layout is one long line of JSON, which opens as a layout once it's copied to a file.
 - An export replaces only an empty file, or one that starts with a schedule's header line.
 - If the layout's file is missing, `e` saves it first, so that the export can't take its name.
 - A save or an export is refused if its name is a folder, a pipe or a device, such as /dev/stdout.

@@ -107,7 +107,7 @@ fn main() -> u8 {
 
   layout = state.app.survey.layout
   state.storage.finish(path, layout) catch e {
-    Console.print(storage.to_json(layout))
+    Console.print(storage.to_printout(layout))
     return io.report(1, "taplayout: can't save the layout, so it's printed above: {e}")
   }
 

@@ -85,7 +85,7 @@ test "two editors on one file don't overwrite each other" with scenarios {
     press(first, "r\r", "5 taps")
     expect becomes_true(1s, () => saved_taps() == 5)
     press(second, "t", "NOT SAVED")
-    expect finish(second) == 1 and second.terminal_output().contains(`"channel": 1`)
+    expect finish(second) == 1 and second.terminal_output().contains(`"channel":1`)
     expect finish(first) == 0 and saved_taps() == 5
   })
 }
@@ -104,7 +104,7 @@ test "of editors that save at the same time, one is kept and the others say so" 
     expect codes.count(code => code == 0) == 1
     for i, editor in editors {
       expect codes[i] == if i == winner { 0 } else { 1 }
-      expect editor.terminal_output().contains("\"channel\": {i + 1}") == (i != winner)
+      expect editor.terminal_output().contains("\"channel\":{i + 1}") == (i != winner)
     }
   })
 }
@@ -142,7 +142,7 @@ test "work that's overwritten after its last save is printed at the end" with sc
     press(editor, "r\r", "5 taps")
     expect becomes_true(1s, () => saved_taps() == 5)
     write_file("tower.json", "another's")
-    expect finish(editor) == 1 and editor.terminal_output().contains(`"channel": 5`)
+    expect finish(editor) == 1 and editor.terminal_output().contains(`"channel":5`)
     expect read_file("tower.json") == "another's"
   })
 }

@@ -137,11 +137,16 @@ pub fn Storage.finish(edit self, path: Path, layout: Layout) {
 
 pub fn to_json(layout: Layout) -> Text { "{json.pretty(json.encode(layout.plan()))}\n" }
 
+// For a layout that can't be saved. A file's text has eight lines for each tap, and most of that
+// would scroll out of a terminal's history.
+pub fn to_printout(layout: Layout) -> Text { json.encode(layout.plan()) }
+
 fn from_json(contents: [u8]) -> Layout { Layout.from_plan(json.decode_saved<Plan>(contents)) }
 
-// What's saved can always be opened, and is the same layout.
+// What's saved or printed can always be opened, and is the same layout.
 pub proof fn file_reads_back(layout: Layout) {
   claim from_json(to_json(layout)) == layout
+  claim from_json(to_printout(layout)) == layout
 
   plan_reads_back(layout)
 }
