@@ -320,6 +320,14 @@ test "a layout that can't be read isn't taken for a new one" with scenarios {
   })
 }
 
+test "an export to a folder or a device says which it is" with scenarios {
+  (name, reason) = each(("results", "it's a folder"), ("/dev/null", "or a device"))
+  on_machine(() => {
+    write_file("results/notes.txt", "a folder")
+    press(start_command("tower.json {name}", has_terminal: true), "e", reason)
+  })
+}
+
 test "an export that fails says so" with scenarios {
   on_machine(() => {
     editor = start()

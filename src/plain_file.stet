@@ -2,9 +2,12 @@
 import file_changes { Snapshot }
 import io
 
-// Fails with `not_file` for a pipe or a device, such as /dev/stdout, which a read could wait on
-// forever.
+// Fails for anything but a plain file or a missing one. A read of a pipe or a device, such as
+// /dev/stdout, could wait forever.
 pub fn snapshot(path: Path) -> Snapshot {
-  if io.stat(path) is some(stat) and stat.kind is not :file { fail io.error(path, :not_file) }
+  if io.stat(path) is some(stat) and stat.kind is not :file {
+    fail io.error(path, if stat.kind is :folder { :is_folder } else { :not_file })
+  }
+
   file_changes.snapshot(path)
 }
