@@ -8,6 +8,19 @@
   isn't. That's the stricter reading.
 - **How deep is a rib?** That isn't recorded, so an upright blocks only the face that it's behind. A
   deep one beside a corner could be in the way of a hole in the next face, which isn't refused.
+- **May a rib stick out of the tower?** Only its center has to be inside, so a mistyped thickness of
+  9999 is accepted if no tap is in its way. Refusing that would also refuse saved layouts that have a
+  rib centered on an edge.
+- **Should a layout file have to list every setting?** One that's left out by hand takes a new
+  layout's value with no warning, so a file without `depth` is drilled as 70 mm deep. Refusing it is
+  safer, but changes which saved files open.
+- **Should an export ask before it replaces a schedule?** It doesn't. Notes that were added below the
+  header are lost, and so is another tower's schedule, even to a layout with no taps.
+- **Where should work go that can't be saved?** It's only printed, since the program may write just
+  its two files. That's lost if the window is closed, and over about 2,000 taps it outgrows a
+  2,000-line history. A third, rescue file would keep it.
+- **How many taps must be quick?** Up to about 1,000 is assumed (README.md has the times). Keys that
+  are typed ahead of slow edits also hold the next save back until they're done.
 - **What are the limits?** The spec gives no numbers, so they're all settings of the layout.
 
 ## Rules that must always hold

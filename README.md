@@ -83,15 +83,15 @@ The screen is only tested: the colors and marks, the counts on the top line and 
   behind its face, a neighboring wall, the roof or the base. The taps stay in order, face by face
   from the top down. That holds after any edit, and for a file that was edited by hand.
 - Placing, moving or reconnecting a tap, or adding a rib, is refused just when it would break one of
-  those rules or put a rib outside the tower, and then the layout is as it was.
+  those rules or put a rib's center outside the tower, and then the layout is as it was.
 - Those edits, and removing a tap or a rib, leave every other tap and rib and the setup alone. A new
   tap takes the lowest free channel. Renumbering changes only channels, and a new setup keeps every
   tap and rib.
 - A row gets a tap at each of its spots that can be drilled, and nowhere else.
 - Undo brings back the layout from before an edit, and redo the one from after it.
 
-Which edit a key makes, that every key's edit is recorded for undo, the reading of a form and the
-even spacing of a row's spots are only tested. The editing keys are compared with a plain model, on
+Which edit a key makes, that the editor keeps it and records it for undo, the reading of a form and
+where a row's spots fall are only tested. The editing keys are compared with a plain model, on
 generated sequences.
 
 **The schedule**
@@ -103,18 +103,22 @@ That proof stops where each line is handed to the CSV writer. The text, with its
 order of its columns, is only tested, against a slow model that measures every cell.
 
 **The files**
-- The text that's saved for a layout always opens, as exactly that layout. A file that reads as a
-  layout's JSON is refused just when a tap or a rib breaks a rule above. Otherwise all of its taps,
-  ribs and settings are kept, though a rib that's listed twice counts once.
+- The text that's saved for a layout, or printed if it can't be saved, always opens as exactly that
+  layout. A file that reads as a layout's JSON is refused just when a tap or a rib breaks a rule
+  above. Otherwise all of its taps, ribs and settings are kept, though a rib that's listed twice
+  counts once, and a setting that's left out takes a new layout's value.
 - A save goes ahead only if it finds no file, or what this run read or wrote. An export goes ahead
   only if it finds no file, an empty one, or one with the schedule's first line. Picking out that
   line is only tested. No other code touches a file.
+- A save or an export checks that it isn't about to read a pipe or a device.
+- After a save has failed, no layout counts as saved, even one that undo brings back.
 - Once the editor has run, the exit code is 0 only if the last save succeeded. If the run has work
   to lose, that means that it has just been written, or just been seen in the file.
 
-It's only tested that the layout on the screen is the one that's saved and exported, that it's saved
-as you work, and that a kill, a power cut, a failing disk or another editor leaves a whole file. A
-program that writes the file in the instant before a save replaces it isn't noticed.
+It's only tested that the layout on the screen is the one that's saved, exported or printed, that
+it's saved as you work, that the top line warns when it isn't, that an export never takes the
+layout's own name, and that a kill, a power cut, a failing disk or another editor leaves a whole
+file. A program that writes the file in the instant before a save replaces it isn't noticed.
 
 The proofs are about calls that return. Overflow, indexes and the ranges of numbers are checked at
 run time where they aren't proved.
