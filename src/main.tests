@@ -267,6 +267,58 @@ test "e exports the schedule, and replaces it the next time" with scenarios {
   })
 }
 
+const note = "Drilled 5 Jan, tap 2 leaks\r\n"
+
+// Saves a 114 × 76 × 457 tower with two taps, exports it and returns the schedule.
+fn export_two_taps() -> Text {
+  expect finish(start(), "s114\t76\t457\r{"\tg20\t100\rt".repeat(2)}eq") == 0
+  exported = read_file("taps.csv") else panic("it was exported")
+  expect exported.lines()[1..] == [
+    "1,1,1,east,20,100,114,20,100,34732,600,true,true,",
+    "2,1,2,north,20,100,94,76,100,52098,600,true,true,",
+  ]
+  exported
+}
+
+// Types the keys, and gives the editor time for whatever they do.
+fn type_and_wait(editor: HostProcess, keys: Str) {
+  editor.type_text(keys)
+  _ = tasks.sleep(1s)
+}
+
+test "a note in the schedule is lost only after a yes" with scenarios {
+  question = "Replace the schedule? It has 3 lines, and this layout has 2 taps."
+  on_machine(() => {
+    exported = export_two_taps()
+    write_file("taps.csv", exported + note)
+    editor = start()
+    type_and_wait(editor, "e\rt")
+    expect read_file("taps.csv") == exported + note
+    expect screen(editor).contains(question) and saved_taps() == 2
+    press(editor, "n", "Not exported.")
+    expect read_file("taps.csv") == exported + note
+
+    press(editor, "e", question)
+    press(editor, "y", "Exported 2 taps, with 2 flagged.")
+    expect read_file("taps.csv") == exported
+    type_and_wait(editor, "e")
+    expect screen(editor).contains("Exported 2 taps") and not screen(editor).contains("Replace")
+  })
+}
+
+test "a mistyped layout name doesn't empty the schedule" with scenarios {
+  on_machine(() => {
+    exported = export_two_taps()
+    editor = start_command("towr.json taps.csv", has_terminal: true)
+    press(editor, "", "South")
+    type_and_wait(editor, "e")
+    expect read_file("taps.csv") == exported
+    press(editor, "", "Replace the schedule? It has 2 lines, and this layout has 0 taps.")
+    press(editor, "\x1b", "Not exported.")
+    expect finish(editor) == 0 and read_file("taps.csv") == exported
+  })
+}
+
 test "an export doesn't replace a layout that was named by mistake" with scenarios {
   on_machine(() => {
     expect finish(start(), "tq") == 0
