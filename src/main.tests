@@ -12,6 +12,7 @@ import server/scenarios {
 }
 import ./helpers { Sketch, at, layout_of }
 import ./layout { Plan, Scanners }
+import ./survey { Survey }
 import ./tower { Face }
 
 const arguments = "tower.json taps.csv"
@@ -316,6 +317,87 @@ test "a mistyped layout name doesn't empty the schedule" with scenarios {
     press(editor, "", "Replace the schedule? It has 2 lines, and this layout has 0 taps.")
     press(editor, "\x1b", "Not exported.")
     expect finish(editor) == 0 and read_file("taps.csv") == exported
+  })
+}
+
+// A model of when e asks, on layouts with up to three taps.
+type TapCount = Int where 0 <= it <= 3
+
+fn schedule_of(taps: TapCount) -> Text {
+  schedule.to_csv(Survey(layout_of(List.filled_by(taps, i => at(:south, 10 + 10 * i, 50)))))
+}
+
+fn keys_to_change(from: TapCount, to: TapCount) -> Text {
+  var keys = ""
+  for i in from..to { keys.add("g{10 + 10 * i}\t50\rt") }
+  for i in to..from { keys.add("g{10 + 10 * i}\t50\rx") }
+  keys
+}
+
+// What someone else does to the schedule's file.
+type Meddling = remove | empty | put_schedule(TapCount) | add_note | add_blank_line | change_a_tap
+
+// Returns what the file has afterwards.
+fn meddle(meddling: Meddling?) -> Text? {
+  had = read_file("taps.csv") else ""
+  match meddling {
+    none => {}
+    some(:remove) => if read_file("taps.csv") is not none { remove_file("taps.csv") }
+    some(:empty) => write_file("taps.csv", "")
+    some(:put_schedule(taps)) => write_file("taps.csv", schedule_of(taps))
+    some(:add_note) => write_file("taps.csv", had + note)
+    some(:add_blank_line) => write_file("taps.csv", had + "\r\n")
+    some(:change_a_tap) => write_file("taps.csv", had.replace(",50,", ",51,"))
+  }
+
+  read_file("taps.csv")
+}
+
+// One press of e, with what leads up to it, and what follows if it asks.
+data Round {
+  reopens: Bool,
+  taps: TapCount,
+  before: Meddling?,
+  meanwhile: Meddling?,
+  says_yes: Bool,
+}
+
+test "whatever is edited or done to the file, e replaces only its own or what got a yes" (
+  rounds: List<Round>,
+) with scenarios {
+  on_machine(() => {
+    var editor = start(), opened: TapCount = 0, taps: TapCount = 0, exported: TapCount? = none
+    for round in rounds.first_items(6) {
+      if round.reopens {
+        expect finish(editor) == 0
+        (editor, opened, exported) = (start(), taps, none)
+      }
+
+      var kept = meddle(round.before)
+      type_and_wait(editor, "{keys_to_change(taps, round.taps)}e")
+      taps = round.taps
+
+      found = copy kept else ""
+      var outcome = "Exported {taps} tap"
+      if not found.is_empty() and not found.starts_with(schedule_of(0)) {
+        outcome = "Not exported: the file already holds something that isn't a schedule."
+      } else if not found.is_empty()
+          and not [taps, opened, exported else opened].any(own => found == schedule_of(own)) {
+        expect read_file("taps.csv") == kept
+        lines = found.lines()[1..].count(line => line != "").with_noun("line", "lines")
+        question = "It has {lines}, and this layout has {taps.with_noun("tap", "taps")}."
+        expect screen(editor).contains("Replace the schedule? {question}")
+
+        kept = meddle(round.meanwhile)
+        type_and_wait(editor, if round.says_yes { "y" } else { "n" })
+        if kept != found { outcome = "Not exported: the file has changed" }
+        if not round.says_yes { outcome = "Not exported." }
+      }
+
+      if outcome.starts_with("Exported") { (kept, exported) = (schedule_of(taps), taps) }
+      expect read_file("taps.csv") == kept
+      expect screen(editor).contains(outcome) and not screen(editor).contains("Replace")
+    }
   })
 }
 
