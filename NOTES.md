@@ -14,8 +14,6 @@
 - **Should a layout file have to list every setting?** One that's left out by hand takes a new
   layout's value with no warning, so a file without `depth` is drilled as 70 mm deep. Refusing it is
   safer, but changes which saved files open.
-- **Should an export ask before it replaces a schedule?** It doesn't. Notes that were added below the
-  header are lost, and so is another tower's schedule, even to a layout with no taps.
 - **Where should work go that can't be saved?** It's only printed, since the program may write just
   its two files. That's lost if the window is closed, and over about 2,000 taps it outgrows a
   2,000-line history. A third, rescue file would keep it.
@@ -32,6 +30,9 @@
 5. Taps that are too close inside the model are flagged, whichever faces they're on.
 6. A patch that's too large is highlighted, and near a corner the tighter limit applies.
 7. What I export and save is what I laid out, and neither overwrites somebody's other work.
+8. An export never replaces anything but an empty file, what it would write now, what this run last
+   exported or the schedule of the layout as this run opened it, unless I said yes to replacing
+   exactly what the file holds.
 
 ## Other rules
 - Lengths are whole millimeters, up to 10 m. A larger one is refused as a typing mistake.
@@ -56,6 +57,14 @@
 - A run that has saved looks at the file again as it ends. If the file is gone, it's saved again. If
   someone else has changed it, it's left alone, the layout is printed and the exit code is 1.
 - A printed layout is one long line of JSON, which opens as a layout once it's copied to a file.
-- An export replaces only an empty file, or one that starts with a schedule's header line.
+- An export is refused, with no question, if the file isn't empty and doesn't start with a
+  schedule's header line.
+- Schedules are compared byte for byte, so `e` asks about one whose line endings were changed. A new
+  layout counts as opened with no taps.
+- The question counts the lines below the header that aren't empty. A line of spaces counts.
+- While the question is up, every key but `y`, `n` and Escape does nothing, even `q`. Ctrl-C and
+  signals still end the program, and leave the schedule alone.
+- If the file has been changed or deleted since the question was asked, `y` doesn't export. The next
+  `e` looks at it afresh.
 - If the layout's file is missing, `e` saves it first, so that the export can't take its name.
 - A save or an export is refused if its name is a folder, a pipe or a device, such as /dev/stdout.

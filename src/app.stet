@@ -3,6 +3,7 @@ import ./form { Form, Invalid }
 import ./layout { Layout, Refusal, Tap }
 import ./rib { Course, Rib }
 import ./row { Row }
+import ./schedule { Consent, Unfamiliar }
 import ./sheet { Sheet }
 import ./survey { Survey }
 import ./tower { Face, Spot }
@@ -16,7 +17,13 @@ const no_tap_here = "There's no tap on this face."
 pub type Notice = done(Text) | problem(Text)
 
 // While a row is being laid, the cursor is its other end.
-pub type Mode = browsing | filling(Form) | laying_row(first: Spot) | moving(Tap) | reading_help
+pub type Mode =
+  | browsing
+  | filling(Form)
+  | laying_row(first: Spot)
+  | moving(Tap)
+  | reading_help
+  | asking_to_replace(Unfamiliar)
 
 pub data App {
   survey: Survey,
@@ -28,7 +35,7 @@ pub data App {
   row_count: row.Count = 5,
   notice: Notice? = none,
   save_problem: Text? = none,
-  wants_export: Bool = false,  // main writes the file, and clears this
+  wanted_export: Consent? = none,  // main writes the file, and clears this
 }
 
 pub fn App.new(take layout: Layout) -> App {
@@ -203,6 +210,17 @@ pub fn App.go_to_flagged(edit self) {
   next = patches[start..].first_where(patch => patch.is_flagged())
     else patches.first_where(patch => patch.is_flagged())
   if next is some(patch) { @cursor = patch.tap.spot } else { @notice = :done("No tap is flagged.") }
+}
+
+pub fn App.agree_to_replace(edit self) {
+  :asking_to_replace(found) = @mode else return
+  @wanted_export = :contents(found.contents)
+  @mode = :browsing
+}
+
+pub fn App.decline_to_replace(edit self) {
+  @mode = :browsing
+  @complain("Not exported.")
 }
 
 pub fn App.report_export(edit self) {

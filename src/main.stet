@@ -10,7 +10,7 @@ import terminal
 import extra/term_ui as ui
 import ./app { App }
 import ./layout { Layout }
-import ./schedule
+import ./schedule { Exporter }
 import ./storage { Storage }
 import ./view
 
@@ -30,16 +30,16 @@ claim never uses files except [
   Storage.save,
   Storage.save_if_missing,
   Storage.finish,
-  schedule.export,
+  Exporter.export,
 ]
 
 // Reading a pipe or a terminal would freeze the editor, so a save or an export only looks into what
 // it has just found to be a plain file, or missing.
-claim before file_changes.snapshot(path, _) inside Storage.save, Storage.finish, schedule.export {
+claim before file_changes.snapshot(path, _) inside Storage.save, Storage.finish, Exporter.export {
   last io.stat(path) returned found and if found is some(stat) { stat.kind is :file }
 }
 
-data State { app: App, storage: Storage }
+data State { app: App, storage: Storage, exporter: Exporter }
 
 // A save that fails is shown until one succeeds, and the work goes on meanwhile.
 fn autosave(edit state: State, path: Path) {
@@ -53,7 +53,7 @@ fn autosave(edit state: State, path: Path) {
 
 fn export_if_wanted(edit state: State, layout_path: Path, schedule_path: Path) {
   edit editor = state.app
-  if not replace(edit editor.wants_export, false) { return }
+  consent = editor.wanted_export.take() else return
 
   // If both paths lead to one file, the export has to find the layout there, or it would take its
   // place. Comparing the paths would miss a link to a file that's missing.
@@ -61,12 +61,17 @@ fn export_if_wanted(edit state: State, layout_path: Path, schedule_path: Path) {
     editor.save_problem = "{e}"
   }
 
-  schedule.export(editor.survey, schedule_path) catch e {
-    return editor.complain(match e {
-      io.Error(reason) => "Not exported: {reason}"
+  state.exporter.export(editor.survey, schedule_path, consent) catch e {
+    match e {
+      schedule.Unfamiliar(found) => editor.mode = :asking_to_replace(found)
+      schedule.ChangedSinceAsked(_) =>
+        editor.complain("Not exported: the file has changed since the question was asked.")
       schedule.NotASchedule(_) =>
-        "Not exported: the file already holds something that isn't a schedule."
-    })
+        editor.complain("Not exported: the file already holds something that isn't a schedule.")
+      io.Error(reason) => editor.complain("Not exported: {reason}")
+    }
+
+    return
   }
 
   editor.report_export()
@@ -100,7 +105,8 @@ fn main() -> u8 {
     return io.report(1, "taplayout: can't open the layout: {system.unquoted_line(e.message)}")
   }
 
-  var state = State { app: App.new(opened.saved else Layout.new()), storage: opened }
+  editor = App.new(opened.saved else Layout.new())
+  var state = State { exporter: Exporter.new(editor.survey), app: editor, storage: opened }
   ending = run_on_screen(edit state, path, options.schedule.path()) catch e {
     return io.report(1, "taplayout: can't use the terminal: {e}")
   }

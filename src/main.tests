@@ -430,18 +430,20 @@ test "however the layout is named as the schedule, it's the layout that's kept" 
   })
 }
 
-test "an export replaces an empty file or a schedule, and nothing else" with scenarios {
+test "an export replaces an empty file, or after a yes a schedule, and nothing else"
+    with scenarios {
   header = "channel,scanner,port,face,from_left_mm,from_base_mm,x_mm,y_mm,z_mm,area_mm2,max_area_mm2,near_corner,too_large,too_close_to"
-  (contents, is_replaced) = each(
-    ("", true),
-    ("{header}\n7,1,7\n", true),
-    ("{header},notes\r\n", false),
-    ("channel,pressure\r\n", false),
-    ("\n{header}\r\n", false),
+  (contents, keys, is_replaced) = each(
+    ("", "e", true),
+    ("{header}\n7,1,7\n", "ey", true),
+    ("{header},notes\r\n", "e", false),
+    ("channel,pressure\r\n", "e", false),
+    ("\n{header}\r\n", "e", false),
+    ("Parts to order", "e", false),
   )
   on_machine(() => {
     write_file("taps.csv", contents)
-    press(start(), "e", if is_replaced { "Exported 0 taps." } else { "isn't a schedule" })
+    press(start(), keys, if is_replaced { "Exported 0 taps." } else { "isn't a schedule" })
     expect read_file("taps.csv") == if is_replaced { "{header}\r\n" } else { contents }
   })
 }

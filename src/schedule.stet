@@ -138,10 +138,27 @@ pub fn to_csv(survey: Survey) -> Text {
   writer.take_text()
 }
 
+// What the technician lets an export replace: this run's own work, or exactly these contents.
+pub type Consent = own_work | contents(Frozen<List<u8>>)
+
+// A schedule that isn't this run's own work, so it's replaced only after a yes. `rows` counts the
+// lines below its header that aren't empty.
+pub data Unfamiliar { contents: Frozen<List<u8>>, rows: Int }
+
 pub data NotASchedule {}
+pub data ChangedSinceAsked {}
+
+// Remembers which schedules are this run's own work.
+pub type Exporter { as_opened: Text, last_exported: Text? = none }
+
+pub fn Exporter.new(opened: Survey) -> Exporter {
+  claim result.as_opened == to_csv(opened) and result.last_exported is none
+
+  Exporter { as_opened: to_csv(opened) }
+}
 
 // Only an earlier schedule is replaced, so a slip on the command line can't destroy a layout.
-pub fn export(survey: Survey, path: Path) {
+pub fn Exporter.export(edit self, survey: Survey, path: Path, consent: Consent) {
   claim never uses files except [
     io.stat,
     file_changes.snapshot,
@@ -158,17 +175,54 @@ pub fn export(survey: Survey, path: Path) {
       }
   }
 
+  // Nothing is lost but one of this run's three schedules, or exactly what got a yes.
+  claim before file_changes.Snapshot.replace_if_unchanged(seen, _, written, _) {
+    match consent {
+      :own_work => if seen.bytes is some(found) {
+        found.is_empty()
+          or found == written
+          or found == (old @as_opened).bytes
+          or (old @last_exported is some(exported) and found == exported.bytes)
+      }
+      :contents(agreed) => seen.bytes is some(found) and found == agreed.value
+    }
+  }
+
+  claim @as_opened == old @as_opened
+  claim if succeeds {
+    @last_exported == to_csv(survey)
+  } else {
+    @last_exported == old @last_exported
+  }
+
   claim if succeeds { file_changes.Snapshot.replace_if_unchanged returned _ }
 
   schedule = to_csv(survey)
   current = plain_file.snapshot(path)
-  if current.bytes is some(contents)
-      and not contents.is_empty()
-      and first_line(contents) != first_line(schedule) {
-    fail NotASchedule {}
+  if consent is :contents(agreed) and current.bytes != agreed.value { fail ChangedSinceAsked {} }
+  if current.bytes is some(contents) and not contents.is_empty() {
+    if first_line(contents) != first_line(schedule) { fail NotASchedule {} }
+    if consent is :own_work and contents != schedule.bytes and not @remembers(contents) {
+      fail Unfamiliar { contents: Frozen.of(contents), rows: count_rows(contents) }
+    }
   }
 
   current.replace_if_unchanged(path, schedule)
+  @last_exported = schedule
+}
+
+fn Exporter.remembers(self, contents: [u8]) -> Bool {
+  contents == @as_opened.bytes or (@last_exported is some(exported) and contents == exported.bytes)
 }
 
 fn first_line(contents: [u8]) -> [u8] { contents.cut('\n').0.trim_end() }
+
+// A note may not be UTF-8, so this goes by bytes.
+fn count_rows(schedule: [u8]) -> Int {
+  var rows = 0
+  for line in (schedule.cut('\n').1 else return 0).split('\n') {
+    if line != "" and line != "\r" { rows += 1 }
+  }
+
+  rows
+}

@@ -4,6 +4,7 @@ import extra/tui { Key, Run, Style }
 import ./app { App }
 import ./drawing
 import ./form { Form }
+import ./schedule { Unfamiliar }
 import ./spacing
 
 const rows_per_page = 10
@@ -45,6 +46,9 @@ pub fn show(edit state: App) {
   if state.pending_row() is some(pending) {
     ui.label("Row of {pending.spots().size} from {pending.first.across}, {pending.first.up}")
     ui.label("Move the cursor to set its other end. A hole marked × will be left out.")
+  } else if state.mode is :asking_to_replace(found) {
+    ui.label("")
+    ui.text(replace_question(state, found), style: caution)
   } else {
     ui.styled_text(tap_line(state), wraps: false)
     ui.label(crowding_line(state), style: caution)
@@ -64,6 +68,7 @@ pub fn show(edit state: App) {
     :laying_row(_) => row_keys(edit state)
     :moving(_) => moving_keys(edit state)
     :reading_help => help_dialog(edit state)
+    :asking_to_replace(_) => answer_keys(edit state)
   }
 }
 
@@ -87,7 +92,7 @@ fn browsing_keys(edit state: App) {
     state.mode = :filling(form.setup(state.survey.layout.plan()))
   }
 
-  if ui.is_pressed(:char('e'), help: "export") { state.wants_export = true }
+  if ui.is_pressed(:char('e'), help: "export") { state.wanted_export = :own_work }
   if ui.is_pressed(:char('?'), help: "all keys") { state.mode = :reading_help }
   if ui.is_pressed(:char('q'), help: "quit") { ui.quit() }
 }
@@ -104,6 +109,13 @@ fn moving_keys(edit state: App) {
   cursor_keys(edit state)
   if ui.is_pressed(:enter, help: "move the tap here") { state.put_down() }
   if ui.is_pressed(:escape, help: "cancel") { state.mode = :browsing }
+}
+
+fn answer_keys(edit state: App) {
+  if ui.is_pressed(:char('y'), help: "replace it") { state.agree_to_replace() }
+  if ui.is_pressed(:char('n'), help: "leave it alone") or ui.is_pressed(:escape) {
+    state.decline_to_replace()
+  }
 }
 
 fn heading(state: App) -> List<Run> {
@@ -159,6 +171,12 @@ fn crowding_line(state: App) -> Text {
   gap = spacing.gap_text(layout.tower, tap.spot, other.spot)
   "Tap {other.channel} on the {other.spot.face.name} face is {gap} mm from it inside, "
     + "and the minimum is {layout.limits.min_spacing}."
+}
+
+fn replace_question(state: App, found: Unfamiliar) -> Text {
+  lines = found.rows.with_noun("line", "lines")
+  taps = state.survey.layout.taps.size.with_noun("tap", "taps")
+  "Replace the schedule? It has {lines}, and this layout has {taps}."
 }
 
 fn notice_line(state: App) {
