@@ -320,6 +320,49 @@ test "a mistyped layout name doesn't empty the schedule" with scenarios {
   })
 }
 
+test "e doesn't ask about the schedule of the layout as opened, or its last export" with scenarios {
+  on_machine(() => {
+    _ = export_two_taps()
+    editor = start()
+    for (across, taps) in [(20, 3), (60, 4)] {
+      press(editor, "g{across}\t100\rte", "Exported {taps} taps")
+      expect (read_file("taps.csv") else "").lines().size == 1 + taps
+    }
+  })
+}
+
+test "a yes doesn't cover what's written while the question is up" with scenarios {
+  on_machine(() => {
+    corrected = export_two_taps().replace("34732", "34000")
+    editor = start()
+    press(editor, "e", "Exported 2 taps")
+    write_file("taps.csv", corrected)
+    press(editor, "e", "Replace the schedule? It has 2 lines, and this layout has 2 taps.")
+    write_file("taps.csv", corrected + note)
+    press(editor, "y", "Not exported: the file has changed")
+    expect read_file("taps.csv") == corrected + note
+    press(editor, "e", "Replace the schedule? It has 3 lines, and this layout has 2 taps.")
+  })
+}
+
+test "Ctrl-C or a signal at the question saves the work, and leaves the schedule" with scenarios {
+  is_signal = each(false, true)
+  on_machine(() => {
+    annotated = export_two_taps() + note
+    write_file("taps.csv", annotated)
+    editor = start()
+    press(editor, "te", "Replace the schedule?")
+    if is_signal {
+      editor.signal(:term)
+      expect editor.wait_for_exit(2s) == 143
+    } else {
+      expect finish(editor, "\x03") == 130
+    }
+
+    expect saved_taps() == 3 and read_file("taps.csv") == annotated
+  })
+}
+
 // A model of when e asks, on layouts with up to three taps.
 type TapCount = Int where 0 <= it <= 3
 

@@ -27,6 +27,11 @@ test "a layout with no taps has just the header" {
   expect to_csv(Survey(Layout.new())).lines().size == 1
 }
 
+expect count_rows("header") == 0
+expect count_rows("header\r\n\r\n\n") == 0
+expect count_rows("header\r\ntap\r\n\r\n \nan unfinished note") == 3
+expect count_rows(concat(["header\n20 ", [0xb0], "C in Latin-1\n"])) == 1
+
 // The rest is a slow model of the schedule, which shares no geometry with the program.
 
 // Walks around the base from its south-west corner, turning left at each corner. Returns where a

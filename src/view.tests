@@ -282,6 +282,43 @@ test "the help and the line of keys fit an 80 by 24 screen" {
   expect not desk.screen.contains("Keys and marks") and desk.screen.contains("q quit")
 }
 
+// An editor with one tap, which has found a schedule with this many lines.
+fn asked_about(rows: Int) -> Desk {
+  var desk = after("tll")
+  desk.state.mode = :asking_to_replace(Unfamiliar { contents: Frozen.of(copy "old".bytes), rows })
+  desk.press("")
+  desk
+}
+
+test "the question about a schedule and its keys fit an 80 by 24 screen" {
+  (rows, lines) = each((0, "0 lines"), (1, "1 line"), (1_000_000, "1,000,000 lines"))
+  screen = asked_about(rows).screen
+  expect screen.contains("Replace the schedule? It has {lines}, and this layout has 1 tap.")
+  expect screen.contains("y replace it") and screen.contains("n leave it alone")
+}
+
+test "only y, n and Escape do anything while the question is up" {
+  var desk = asked_about(3)
+  before = App { ..desk.state, notice: none }
+  others: List<Text> = [
+    "\r", "\n", "\t", "\x7f", "\x19", "\x1b[A", "\x1b[3~", "\x1b[200~y\x1b[201~",
+  ]
+  for keys in others + List.filled_by(95, i => "{Char(u8(' ' + i))}") {
+    if keys == "y" or keys == "n" { continue }
+    desk.press(keys)
+    expect App { ..desk.state, notice: none } == before and not desk.session.has_quit()
+  }
+
+  answer = each("y", "n", "\x1b")
+  desk.press(answer)
+  expect desk.state.mode is :browsing and desk.state.survey == before.survey
+  if answer == "y" {
+    expect desk.state.wanted_export == :contents(Frozen.of(copy "old".bytes))
+  } else {
+    expect desk.state.wanted_export is none and desk.screen.contains("Not exported.")
+  }
+}
+
 test "whatever is typed, the cursor stays on the wall and the patches cover each tapped face" (
   choices: List<u8>,
 ) {
