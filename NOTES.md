@@ -58,7 +58,7 @@
   someone else has changed it, it's left alone, the layout is printed and the exit code is 1.
 - A printed layout is one long line of JSON, which opens as a layout once it's copied to a file.
 - An export is refused, with no question, if the file isn't empty and doesn't start with a
-  schedule's header line.
+  schedule's header line, or if the file or its folder is write-protected.
 - Schedules are compared byte for byte, so `e` asks about one whose line endings were changed. A new
   layout counts as opened with no taps.
 - The question counts the lines below the header that aren't empty. A line of spaces counts.

@@ -507,6 +507,18 @@ test "an export to a folder or a device says which it is" with scenarios {
   })
 }
 
+test "a schedule that's write-protected is refused with no question" with scenarios {
+  (is_by_folder, reason) = each((false, "denied"), (true, "its replacement couldn't be"))
+  annotated = schedule_of(1) + note
+  on_machine(() => {
+    write_file("out/taps.csv", annotated)
+    file_details.chmod(if is_by_folder { "out" } else { "out/taps.csv" }, 0o555)
+    editor = start_command("tower.json out/taps.csv", has_terminal: true)
+    press(editor, "e", "Not exported: ")
+    expect screen(editor).contains(reason) and read_file("out/taps.csv") == annotated
+  })
+}
+
 test "an export that fails says so" with scenarios {
   on_machine(() => {
     editor = start()

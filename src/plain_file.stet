@@ -11,3 +11,14 @@ pub fn snapshot(path: Path) -> Snapshot {
 
   file_changes.snapshot(path)
 }
+
+data Abandoned {}
+
+// Fails as a save would if the file or its folder is write-protected. It finds out by starting a
+// save and abandoning it, which leaves the file as it was.
+pub fn check_writable(path: Path) {
+  claim never uses files except [io.save_with]
+  claim io.save_with never returned _
+
+  io.save_with(path, _ => fail Abandoned {}) catch Abandoned(_) {}
+}

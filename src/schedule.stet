@@ -161,6 +161,7 @@ pub fn Exporter.new(opened: Survey) -> Exporter {
 pub fn Exporter.export(edit self, survey: Survey, path: Path, consent: Consent) {
   claim never uses files except [
     io.stat,
+    plain_file.check_writable,
     file_changes.snapshot,
     file_changes.Snapshot.replace_if_unchanged,
   ]
@@ -203,6 +204,7 @@ pub fn Exporter.export(edit self, survey: Survey, path: Path, consent: Consent) 
   if current.bytes is some(contents) and not contents.is_empty() {
     if first_line(contents) != first_line(schedule) { fail NotASchedule {} }
     if consent is :own_work and contents != schedule.bytes and not @remembers(contents) {
+      plain_file.check_writable(path)  // There's no point in asking if a yes would be refused.
       fail Unfamiliar { contents: Frozen.of(contents), rows: count_rows(contents) }
     }
   }
