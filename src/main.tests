@@ -491,6 +491,33 @@ test "an export replaces an empty file, or after a yes a schedule, and nothing e
   })
 }
 
+test "a layout that leaves out a setting is refused by its name, and no file changes"
+    with scenarios {
+  (name, value) = each(
+    ("width", 114),
+    ("depth", 76),
+    ("height", 457),
+    ("wall", 3),
+    ("clearance", 2),
+    ("max_area", 1200),
+    ("max_corner_area", 600),
+    ("corner_zone", 10),
+    ("min_spacing", 8),
+    ("ports", 64),
+  )
+  on_machine(() => {
+    exported = export_two_taps()
+    (saved, line) =
+      (read_file("tower.json") else panic("it was saved"), "\n    \"{name}\": {value}")
+    damaged = saved.replace("{line},", "").replace(",{line}", "").replace(line, "")
+    write_file("tower.json", damaged)
+    editor = start_command(arguments, has_terminal: true)
+    expect finish(editor) == 1
+    expect (editor.terminal_output() + editor.stderr()).contains(".{name}: is needed")
+    expect read_file("tower.json") == damaged and read_file("taps.csv") == exported
+  })
+}
+
 test "a layout that can't be read isn't taken for a new one" with scenarios {
   on_machine(() => {
     write_file("tower.json/notes.txt", "a folder")
