@@ -1,5 +1,5 @@
 import system { FakeDisk }
-import ./helpers { Sketch, at, layout_of }
+import ./helpers { Sketch, Small, at, layout_of }
 
 with Fs, Disk, FileInfo, FileControl = FakeDisk.new()
 
@@ -21,4 +21,38 @@ test "a save that fails doesn't get in the way of the next one" {
 
   storage.save("tower.json", last)
   expect Storage.open("tower.json").saved == last
+}
+
+// The group and the name of each setting. They're read from a saved file, so that a setting that's
+// added later is tried too.
+fn settings_in(file: json.Tree) -> List<(Text, Text)> {
+  var settings = List<(Text, Text)>()
+  for group in file.root().entries() {
+    if group.value.as_object() is none { continue }
+    for setting in group.value.entries() { settings.push((group.name, setting.name)) }
+  }
+
+  settings
+}
+
+test "a file opens only if it lists every setting, or else one that's missing is named" (
+  sketch: Sketch,
+  cuts: List<(Small, Bool)>,
+) {
+  run_as_written()
+  var file = json.parse(to_json(sketch.layout())).root().tree()
+  settings = settings_in(file)
+  for (choice, cuts_whole_group) in cuts.first_items(3) {
+    (group, name) = settings[choice % settings.size]
+    _ = if cuts_whole_group { file.remove(group) } else { file.remove_at([group, name]) }
+  }
+
+  io.save("tower.json", file.json())
+  missing = settings.filter(setting => not settings_in(file).has(setting))
+  opened = Storage.open("tower.json") catch e {
+    expect missing.any(((group, name)) => e.message == "{group}.{name}: is needed")
+    return
+  }
+
+  expect missing == [] and opened.saved == sketch.layout()
 }
