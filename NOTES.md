@@ -11,9 +11,6 @@
 - **May a rib stick out of the tower?** Only its center has to be inside, so a mistyped thickness of
   9999 is accepted if no tap is in its way. Refusing that would also refuse saved layouts that have a
   rib centered on an edge.
-- **Should a layout file have to list every setting?** One that's left out by hand takes a new
-  layout's value with no warning, so a file without `depth` is drilled as 70 mm deep. Refusing it is
-  safer, but changes which saved files open.
 - **Where should work go that can't be saved?** It's only printed, since the program may write just
   its two files. That's lost if the window is closed, and over about 2,000 taps it outgrows a
   2,000-line history. A third, rescue file would keep it.
@@ -33,6 +30,7 @@
 8. An export never replaces anything but an empty file, what it would write now, what this run last
    exported or the schedule of the layout as this run opened it, unless I said yes to replacing
    exactly what the file holds.
+9. Every setting of a layout that opens is the one written in its file.
 
 ## Other rules
 - Lengths are whole millimeters, up to 10 m. A larger one is refused as a typing mistake.
@@ -51,6 +49,8 @@
   many scanners as the channels need.
 - Undo goes back as far as the start of this run.
 - A layout file that's damaged or breaks a rule isn't opened or changed, and the exit code is 1.
+- A file that leaves out any of the ten settings is damaged, and the message names one that's
+  missing. For a misspelled setting, it names the misspelling.
 - If a save fails, or finds that someone else has changed the file, the top line says NOT SAVED until
   a save succeeds, even if the edit is undone. If it still fails at the end, the layout is printed
   and the exit code is 1.

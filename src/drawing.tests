@@ -1,5 +1,5 @@
 import ./helpers { Sketch, at, layout_of }
-import ./layout { Limits }
+import ./layout { Limits, usual_limits }
 import ./tower { Tower }
 
 // Draws all of a small tower at the closest zoom: 1 mm to a column, and 2 mm to a row. Returns each
@@ -65,7 +65,8 @@ test "a tap whose patch is too large isn't hidden by one whose patch is fine" {
   lower = each(5, 15)  // The larger patch is the upper tap's, and then the lower one's.
   spots = [at(:south, 10, lower), at(:south, 10, lower + 1)]
   tower = Tower { width: 20, depth: 20, height: 20, wall: 1, clearance: 1 }
-  state = App.new(layout_of(spots, tower, Limits { max_corner_area: 200, min_spacing: 0 }))
+  limits = Limits { ..usual_limits, max_corner_area: 200, min_spacing: 0 }
+  state = App.new(layout_of(spots, tower, limits))
   (row, column) = position(spots[0], state)
   expect state.survey.patches().count(patch => patch.is_too_large()) == 1
   expect is_red(drawn(state)[row][column].1)

@@ -1,12 +1,16 @@
 // Shorthand for the tests' layouts.
-import ./layout { Layout, Limits, Scanners, Tap }
+import ./layout { Layout, Limits, Scanners, Tap, usual_limits, usual_tower }
 import ./rib { Rib }
 import ./tower { Face, Offset, Spot, Tower }
 
 pub fn at(face: Face, across: Offset, up: Offset) -> Spot { Spot { face, across, up } }
 
 // The taps get their channels in this order.
-pub fn layout_of(spots: [Spot], tower: Tower = Tower {}, limits: Limits = Limits {}) -> Layout {
+pub fn layout_of(
+  spots: [Spot],
+  tower: Tower = usual_tower,
+  limits: Limits = usual_limits,
+) -> Layout {
   var result = Layout.new(tower, limits)
   for spot in spots { _ = result.place(spot) }
   result

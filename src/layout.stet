@@ -8,7 +8,7 @@ import ./tower { Face, Offset, Spot, Tower }
 pub type Channel = Int where it >= 1
 
 // The pressure scanners are all alike. Channels run through the first one's ports, and then on.
-pub data Scanners { ports: Int = 64 } where ports >= 1
+pub data Scanners { ports: Int } where ports >= 1
 
 // Returns the scanner and the port that a channel is, both counted from 1.
 pub fn Scanners.socket_of(self, channel: Channel) -> (Int, Int) {
@@ -24,10 +24,10 @@ pub type Area = Int where it >= 1  // in square millimeters
 
 // What a good layout keeps to. A tap that breaks one of these is flagged, and not refused.
 pub data Limits {
-  max_area: Area = 1200,
-  max_corner_area: Area = 600,
-  corner_zone: Offset = 10,  // the width of the strip along each vertical edge
-  min_spacing: Offset = 8,   // between the inner ends of any two holes
+  max_area: Area,
+  max_corner_area: Area,
+  corner_zone: Offset,  // the width of the strip along each vertical edge
+  min_spacing: Offset,  // between the inner ends of any two holes
 } where max_corner_area <= max_area, "the corner limit can't be above the usual one"
 
 // Reading order is face by face, from the top down, and from left to right.
@@ -117,10 +117,23 @@ pub fn Refusal.message(self) -> Text {
   }
 }
 
+// A new layout's settings. They aren't the fields' defaults, since those would also fill in
+// whatever a file leaves out.
+pub const usual_tower = Tower { width: 100, depth: 70, height: 400, wall: 3, clearance: 2 }
+
+pub const usual_limits = Limits {
+  max_area: 1200,
+  max_corner_area: 600,
+  corner_zone: 10,
+  min_spacing: 8,
+}
+
+const usual_scanners = Scanners { ports: 64 }
+
 pub fn Layout.new(
-  tower: Tower = Tower {},
-  limits: Limits = Limits {},
-  scanners: Scanners = Scanners {},
+  tower: Tower = usual_tower,
+  limits: Limits = usual_limits,
+  scanners: Scanners = usual_scanners,
 ) -> Layout {
   Layout { tower, limits, scanners, ribs: [], taps: [] }
 }

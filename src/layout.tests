@@ -67,7 +67,7 @@ test "a rib can't be put behind a tap, or outside the tower" {
 test "a tower can't be made too short for its ribs" {
   expect Layout.from_plan(Plan {
     ..with_ribs().plan(),
-    tower: Tower { height: 99 },
+    tower: Tower { ..usual_tower, height: 99 },
   }) fails :rib_outside(_)
 }
 

@@ -1,5 +1,5 @@
 import ./helpers { Sketch, at, layout_of }
-import ./layout { Plan, Scanners }
+import ./layout { Plan, Scanners, usual_tower }
 
 test "the schedule has each tap's position, area, channel and flags" {
   spots = [
@@ -10,7 +10,7 @@ test "the schedule has each tap's position, area, channel and flags" {
     at(:south, 46, 10),
     at(:south, 6, 10),
   ]
-  plan = layout_of(spots, Tower { height: 20 }).plan()
+  plan = layout_of(spots, Tower { ..usual_tower, height: 20 }).plan()
   layout = Layout.from_plan(Plan { ..plan, scanners: Scanners { ports: 4 } })
   expect to_csv(Survey(layout)).lines() == [
     "channel,scanner,port,face,from_left_mm,from_base_mm,x_mm,y_mm,z_mm,area_mm2,max_area_mm2,near_corner,too_large,too_close_to",

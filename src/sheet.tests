@@ -1,4 +1,6 @@
-const usual = Sheet { tower: Tower {}, scale: 5 }
+import ./layout { usual_tower }
+
+const usual = Sheet { tower: usual_tower, scale: 5 }
 
 test "the faces lie side by side, and share their folds" {
   expect Face.all.map(face => usual.left_edge(face)) == [0, 20, 34, 54]
@@ -25,5 +27,5 @@ test "every line shows a point inside the face, which is drawn on that line" (
   expect axis.line_of(axis.offset_of(line)) == line
 }
 
-expect scales[zoom_to_fit(Tower {}, 69)] == 5
-expect scales[zoom_to_fit(Tower {}, 68)] == 10
+expect scales[zoom_to_fit(usual_tower, 69)] == 5
+expect scales[zoom_to_fit(usual_tower, 68)] == 10

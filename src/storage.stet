@@ -40,6 +40,8 @@ pub fn Storage.open(path: Path) -> Storage {
   saved = from_json(contents) catch e {
     reason = match e {
       json.Error(problem) if problem.path.is_empty() => "{problem}"
+      json.Error(problem) if problem.cause is :missing =>
+        "{first_setting_in(problem.path)}: {problem.reason}"
       json.Error(problem) => "{problem.path}: {problem.reason}"
       Refusal(refusal) => refusal.message()
     }
@@ -48,6 +50,16 @@ pub fn Storage.open(path: Path) -> Storage {
   }
 
   Storage { saved, own_contents: [contents] }
+}
+
+// If a whole group of settings is missing, the message still names one of them.
+fn first_setting_in(missing: Str) -> Str {
+  match missing {
+    "tower" => "tower.width"
+    "limits" => "limits.max_area"
+    "scanners" => "scanners.ports"
+    else => missing
+  }
 }
 
 pub fn Storage.is_behind(self, layout: Layout) -> Bool { @saved != layout }

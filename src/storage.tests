@@ -23,6 +23,12 @@ test "a save that fails doesn't get in the way of the next one" {
   expect Storage.open("tower.json").saved == last
 }
 
+test "what an earlier version printed or saved still opens, and is written the same way" {
+  printed = `{"tower":{"width":114,"depth":76,"height":457,"wall":3,"clearance":2},"limits":{"max_area":1200,"max_corner_area":600,"corner_zone":10,"min_spacing":8},"scanners":{"ports":64},"ribs":[{"course":{"upright":"south"},"center":50,"thickness":3},{"course":"floor","center":200,"thickness":3}],"taps":[{"spot":{"face":"east","across":20,"up":100},"channel":1}]}`
+  expect to_printout(from_json(printed)) == printed
+  expect to_printout(from_json(json.pretty(printed))) == printed
+}
+
 // The group and the name of each setting. They're read from a saved file, so that a setting that's
 // added later is tried too.
 fn settings_in(file: json.Tree) -> List<(Text, Text)> {

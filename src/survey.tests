@@ -1,5 +1,5 @@
 import ./helpers { at, layout_of }
-import ./layout { Limits }
+import ./layout { Limits, usual_limits, usual_tower }
 import ./tower { Tower }
 
 test "a patch stops at the corner, though a tap beyond it is nearer" {
@@ -12,14 +12,14 @@ test "a tied cell goes to the higher tap, or to the left one, whichever was plac
   (winner, loser) =
     each((at(:east, 12, 20), at(:east, 27, 20)), (at(:east, 20, 27), at(:east, 20, 12)))
   spots = each([winner, loser], [loser, winner])
-  patches = Survey(layout_of(spots, Tower { depth: 39, height: 39 })).patches()
+  patches = Survey(layout_of(spots, Tower { ..usual_tower, depth: 39, height: 39 })).patches()
   expect patches.map(patch => (patch.tap.spot, patch.area)) == [(winner, 20 * 39), (loser, 19 * 39)]
 }
 
 // These patches are 20, 30, 30 and 20 mm wide, and 10 mm high.
 fn four_in_a_row(limits: Limits) -> List<Patch> {
   spots = [at(:south, 5, 5), at(:south, 35, 5), at(:south, 65, 5), at(:south, 95, 5)]
-  Survey(layout_of(spots, Tower { height: 10 }, limits)).patches()
+  Survey(layout_of(spots, Tower { ..usual_tower, height: 10 }, limits)).patches()
 }
 
 fn too_large(limits: Limits) -> List<Bool> {
@@ -27,9 +27,12 @@ fn too_large(limits: Limits) -> List<Bool> {
 }
 
 test "a patch may reach its limit, but not pass it" {
-  expect too_large(Limits { max_area: 300, max_corner_area: 200 }) == [false, false, false, false]
-  expect too_large(Limits { max_area: 299, max_corner_area: 200 }) == [false, true, true, false]
-  expect too_large(Limits { max_area: 300, max_corner_area: 199 }) == [true, false, false, true]
+  expect too_large(Limits { ..usual_limits, max_area: 300, max_corner_area: 200 })
+    == [false, false, false, false]
+  expect too_large(Limits { ..usual_limits, max_area: 299, max_corner_area: 200 })
+    == [false, true, true, false]
+  expect too_large(Limits { ..usual_limits, max_area: 300, max_corner_area: 199 })
+    == [true, false, false, true]
 }
 
 test "one cell in the corner zone makes a patch a corner patch" {
@@ -39,5 +42,6 @@ test "one cell in the corner zone makes a patch a corner patch" {
     (21, [true, true, true, true]),
     (500, [true, true, true, true]),
   )
-  expect four_in_a_row(Limits { corner_zone }).map(patch => patch.is_near_corner) == expected
+  expect four_in_a_row(Limits { ..usual_limits, corner_zone }).map(patch => patch.is_near_corner)
+    == expected
 }

@@ -18,11 +18,11 @@ pub table Face | title: Str | next: Face | previous: Face {
 pub data Spot { face: Face, across: Offset, up: Offset }
 
 pub data Tower {
-  width: Length = 100,  // of the south and north faces
-  depth: Length = 70,   // of the east and west faces
-  height: Length = 400,
-  wall: Length = 3,       // its thickness
-  clearance: Length = 2,  // from a hole's center to a rib or another wall
+  width: Length,  // of the south and north faces
+  depth: Length,  // of the east and west faces
+  height: Length,
+  wall: Length,       // its thickness
+  clearance: Length,  // from a hole's center to a rib or another wall
 }
   where 2 * (wall + clearance) <= min(min(width, depth), height),
     "the walls leave no room for a tap"

@@ -1,6 +1,6 @@
 // A Session runs the view with no terminal.
 import ./helpers { Sketch }
-import ./layout { Layout, Limits, Plan, Tap }
+import ./layout { Layout, Limits, Plan, Tap, usual_tower }
 import ./rib { Rib }
 import ./schedule
 import ./tower { Face, Spot, Tower }
@@ -8,7 +8,7 @@ import ./tower { Face, Spot, Tower }
 // The editor, and the terminal that it's on.
 type Desk { state: App, session: ui.Session, screen: Text = "" }
 
-fn Desk.new(tower: Tower = Tower {}, size: (Int, Int) = (80, 24)) -> Desk {
+fn Desk.new(tower: Tower = usual_tower, size: (Int, Int) = (80, 24)) -> Desk {
   var desk = Desk { state: App.new(Layout.new(tower)), session: ui.Session.new(size) }
   desk.press("")
   desk
@@ -70,7 +70,7 @@ test "a refusal is explained until the next key" {
 }
 
 test "patches are outlined, and dotted only if they're too large" {
-  var desk = Desk.new(Tower { height: 20 })
+  var desk = Desk.new(Tower { ..usual_tower, height: 20 })
   desk.press("ltlllltllllllt")
   expect desk.screen.contains("│ ●▕  ● ▕···◉·······│")
   expect desk.screen.contains("3 taps · 1 too large")
@@ -265,7 +265,7 @@ test "undoing a larger tower brings the cursor back onto the wall" {
 }
 
 test "n visits each flagged tap in turn" {
-  var desk = Desk.new(Tower { height: 20 })
+  var desk = Desk.new(Tower { ..usual_tower, height: 20 })
   desk.press("n")
   expect desk.screen.contains("No tap is flagged.")
   desk.press("ltlllltllllllt\tt")
@@ -322,7 +322,7 @@ test "only y, n and Escape do anything while the question is up" {
 test "whatever is typed, the cursor stays on the wall and the patches cover each tapped face" (
   choices: List<u8>,
 ) {
-  var desk = Desk.new(Tower { width: 40, depth: 15, height: 60 }, (50, 12))
+  var desk = Desk.new(Tower { ..usual_tower, width: 40, depth: 15, height: 60 }, (50, 12))
   desk.press("r\rkk")
   for choice in choices.first_items(60) {
     var events = desk.session.active_events()
