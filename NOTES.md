@@ -1,22 +1,7 @@
 # Notes
 
 ## Open questions about the spec
-- **What shape is the tower?** It's taken to be a box with four walls, since the spec speaks only of
-  wall cells. Setbacks, tapers and roof taps aren't supported.
-- **Which edges are corners?** The four vertical ones. The roof line doesn't get the tighter limit.
-- **When is a patch near a corner?** When any of its cells is in the corner zone, even if its tap
-  isn't. That's the stricter reading.
-- **How deep is a rib?** That isn't recorded, so an upright blocks only the face that it's behind. A
-  deep one beside a corner could be in the way of a hole in the next face, which isn't refused.
-- **May a rib stick out of the tower?** Only its center has to be inside, so a mistyped thickness of
-  9999 is accepted if no tap is in its way. Refusing that would also refuse saved layouts that have a
-  rib centered on an edge.
-- **Where should work go that can't be saved?** It's only printed, since the program may write just
-  its two files. That's lost if the window is closed, and over about 2,000 taps it outgrows a
-  2,000-line history. A third, rescue file would keep it.
-- **How many taps must be quick?** Up to about 1,000 is assumed (README.md has the times). Keys that
-  are typed ahead of slow edits also hold the next save back until they're done.
-- **What are the limits?** The spec gives no numbers, so they're all settings of the layout.
+None.
 
 ## Rules that must always hold
 1. Every wall cell of a tapped face belongs to the nearest tap on that same face, so no patch wraps
@@ -33,6 +18,13 @@
 9. Every setting of a layout that opens is the one written in its file.
 
 ## Other rules
+- The tower is a plain box for now, with no setbacks, tapers or roof taps.
+- Only its four vertical edges are corners, so the roof line doesn't get the tighter limit.
+- A patch is near a corner if any one of its cells is in the corner zone, even if its tap isn't.
+- The limits on patches and spacing are settings of the layout.
+- A rib has no depth, and an upright blocks only the face that it's entered on.
+- Only a rib's center has to be inside the tower, however thick it is.
+- About 1,000 taps must be quick.
 - Lengths are whole millimeters, up to 10 m. A larger one is refused as a typing mistake.
 - A form shows all that's typed or pasted, and refuses anything but digits, such as 12.5 or 1,200.
 - A cell that's equally near two taps goes to the higher one, or at one height to the left one.
@@ -56,7 +48,8 @@
   and the exit code is 1.
 - A run that has saved looks at the file again as it ends. If the file is gone, it's saved again. If
   someone else has changed it, it's left alone, the layout is printed and the exit code is 1.
-- A printed layout is one long line of JSON, which opens as a layout once it's copied to a file.
+- Work that can't be saved is printed, and there's no third file. It's one long line of JSON, which
+  opens as a layout once it's copied to a file.
 - An export is refused, with no question, if the file isn't empty and doesn't start with a
   schedule's header line, or if the file or its folder is write-protected.
 - Schedules are compared byte for byte, so `e` asks about one whose line endings were changed. A new

@@ -55,6 +55,14 @@ dotted, and a tap that's too close to another is a yellow `!`.
 | `u`, `U` | Undoes or redoes |
 | `e`, `?`, `q` | Exports, shows the keys, or saves and quits |
 
+## Ribs
+A rib has no depth, and an upright blocks only the face that it's entered on. So enter a corner
+post, or a web across the model, as an upright on each face that it touches. Otherwise a hole in the
+other face can run into it, and isn't refused.
+
+For a 10 mm post in the south-east corner of a tower that's 114 mm wide, with 3 mm walls, type
+`v` `106` Tab `10` Enter on the south face, and `v` `8` Tab `10` Enter on the east face.
+
 ## The schedule
 It has a line for each tap, face by face from the top down.
 

@@ -216,6 +216,15 @@ test "ribs are drawn, refuse a tap, and can be removed" {
   expect desk.screen.contains("for tap 1, the hole")
 }
 
+test "a corner post blocks just the faces that it's entered on" {
+  on_south = "s114\t76\t457\rv106\t10\r\t"
+  on_both = "{on_south}v8\t10\r"
+  expect after("{on_both}g14\t200\rt").screen
+    .contains("would hit the rib at 8 across the east face")
+  expect after("{on_both}g15\t200\rt").screen.contains("Placed tap 1.")
+  expect after("{on_south}g5\t200\rt").screen.contains("Placed tap 1.")
+}
+
 test "r previews a row across the face, and Enter places what can be drilled" {
   var desk = after("v50\rlr")
   expect desk.screen.contains("│ ○   ○   ×   ○   ○ │") and desk.state.survey.layout.taps.is_empty()
