@@ -56,6 +56,10 @@ def run_editor():
         press(terminal, b"", b"1,000 taps")
         press(terminal, b"t", b"Placed")
         press(terminal, b"e", b"Exported")
+        with open("taps.csv", "a") as file:
+            file.write("Drilled 5 Jan, tap 2 leaks\n")
+        press(terminal, b"e", b"1,002")
+        press(terminal, b"y", b"Exported")
         os.write(terminal, b"q")
         assert editor.wait(60) == 0
     finally:
