@@ -345,6 +345,27 @@ test "a yes doesn't cover what's written while the question is up" with scenario
   })
 }
 
+test "of two editors that say yes at the same time, only one replaces the schedule" with scenarios {
+  on_machine(() => {
+    write_file("taps.csv", schedule_of(3) + note)
+    editors = [start(), start_command("other.json taps.csv", has_terminal: true)]
+    for i, editor in editors {
+      press(editor, "", "South")
+      press(editor, "{keys_to_change(0, i + 1)}e", "Replace the schedule?")
+    }
+
+    simulate(only: [], () => {
+      for editor in editors { editor.type_text("y") }
+      _ = tasks.sleep(1m)  // Exports take turns, as saves do.
+    })
+
+    winner =
+      editors.find_where(editor => screen(editor).contains("Exported")) else panic("one wins")
+    expect read_file("taps.csv") == schedule_of(winner + 1)
+    expect screen(editors[1 - winner]).contains("Not exported:")
+  })
+}
+
 test "Ctrl-C or a signal at the question saves the work, and leaves the schedule" with scenarios {
   is_signal = each(false, true)
   on_machine(() => {
