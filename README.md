@@ -6,7 +6,8 @@ too close inside the model, and exports a schedule for drilling and connecting t
     stet build
     tmp/main tower.json taps.csv
 
-The layout is saved in tower.json as you work, and `e` exports the schedule to taps.csv.
+The layout is saved in tower.json as you work, and `e` exports the schedule to taps.csv. If you
+edit tower.json by hand, it has to keep all ten settings, or it isn't opened.
 
 ## A first layout
 With a new file:
@@ -74,6 +75,18 @@ It has a line for each tap, face by face from the top down.
 | `area_mm2`, `max_area_mm2`, `near_corner`, `too_large` | Its patch, and the limit that applies |
 | `too_close_to` | The channel of the nearest tap that's too close, if there is one |
 
+`e` writes at once if the file is missing or empty, or holds exactly what it would write now, what
+this run last exported, or the schedule of the layout as this run opened it. For any other schedule,
+such as one with your notes or another tower's, it asks first:
+
+```text
+Replace the schedule? It has 3 lines, and this layout has 2 taps.
+y replace it  n leave it alone
+```
+
+Escape also leaves it alone, and so does `y` if the file has changed since the question was asked. A
+file that doesn't start with a schedule's header line is never replaced.
+
 ## What's proved
 **Patches and flags**
 - A patch's area is the number of 1 mm cells on its face that are nearest to its tap, among the taps
@@ -114,10 +127,15 @@ order of its columns, is only tested, against a slow model that measures every c
 - The text that's saved for a layout, or printed if it can't be saved, always opens as exactly that
   layout. A file that reads as a layout's JSON is refused just when a tap or a rib breaks a rule
   above. Otherwise all of its taps, ribs and settings are kept, though a rib that's listed twice
-  counts once, and a setting that's left out takes a new layout's value.
+  counts once. That a file which leaves out a setting doesn't read as a layout is only tested.
 - A save goes ahead only if it finds no file, or what this run read or wrote. An export goes ahead
   only if it finds no file, an empty one, or one with the schedule's first line. Picking out that
   line is only tested. No other code touches a file.
+- Without a yes, an export replaces only an empty file, what it's about to write, what this run last
+  exported or the schedule that it remembered at the start. With a yes, it replaces only exactly the
+  contents that the yes was for. It's only tested that the remembered schedule is the opened
+  layout's, that only `y` gives a yes, that the yes is for the file that was asked about, and that
+  `e` asks just when it should, with the right counts.
 - A save or an export checks that it isn't about to read a pipe or a device.
 - After a save has failed, no layout counts as saved, even one that undo brings back.
 - Once the editor has run, the exit code is 0 only if the last save succeeded. If the run has work
