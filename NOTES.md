@@ -16,6 +16,10 @@ None.
    exported or the schedule of the layout as this run opened it, unless I said yes to replacing
    exactly what the file holds.
 9. Every setting of a layout that opens is the one written in its file.
+10. A group moves whole or not at all. Its taps keep their channels, and nothing else changes.
+11. A copy only adds taps. Each of its holes is placed exactly where the rules say, or counted as
+    left out.
+12. One `u` undoes a whole copy, move or removal. One that changes nothing leaves nothing to undo.
 
 ## Other rules
 - The tower is a plain box for now, with no setbacks, tapers or roof taps.
@@ -39,6 +43,20 @@ None.
   room.
 - A new tap takes the lowest free channel, and keeps it until `c` or `N` changes it. There are as
   many scanners as the channels need.
+- While a group is selected, only `w`, `x`, Delete, `m`, `C` and Escape act. Finishing an edit ends
+  the selection, even if it changed nothing, and so does Escape at any point. A refusal doesn't.
+- Selecting, moving, copying or removing a group leaves the cursor where it is.
+- A group's move that's refused names the first tap in the schedule's order that can't go there, and
+  why. A place that's off the face counts as too near its edge.
+- The form for copying a level or a column refuses a place that `g` would, no copies, or more copies
+  than there are millimeters to the last one.
+- A tap that's copied to another face is rounded to the nearest millimeter. A half goes toward the
+  nearer edge, or left from the exact middle.
+- Copies are made in turn: the one nearest the original first, or faces in the schedule's order.
+  Within a copy, holes are tried in their originals' order in the schedule.
+- A copy that would try more than 2,000 holes is refused as a typing mistake, however many of them
+  would be left out. That goes for a face too, and `C` then still waits for a face's letter.
+- Copying 1,000 taps is about as quick as any other edit on the result.
 - Undo goes back as far as the start of this run.
 - A layout file that's damaged or breaks a rule isn't opened or changed, and the exit code is 1.
 - A file that leaves out any of the ten settings is damaged, and the message names one that's
