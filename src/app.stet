@@ -1,5 +1,6 @@
 // The state of the editor, and what the technician can do to it. There are no ports here.
 import ./form { Form, Invalid }
+import ./group { Group }
 import ./layout { Layout, Refusal, Tap }
 import ./rib { Course, Rib }
 import ./row { Row }
@@ -22,6 +23,7 @@ pub type Mode =
   | filling(Form)
   | laying_row(first: Spot)
   | moving(Tap)
+  | selecting(Group)
   | reading_help
   | asking_to_replace(Unfamiliar)
 
@@ -274,6 +276,21 @@ pub fn App.place_row(edit self) {
   })
 
   @leave_row()
+}
+
+// The group that the keys act on.
+pub fn App.selected_group(self) -> Group? {
+  if @mode is :selecting(chosen) { chosen } else { none }
+}
+
+// Goes from the nearest tap's level to its column, to its face, and round again.
+pub fn App.select_next_group(edit self) {
+  tap = @selected() else return @complain(no_tap_here)
+  @mode = :selecting(match @mode {
+    :selecting(:line(:level(_))) => :line(:column(tap.spot.face, tap.spot.across))
+    :selecting(:line(:column(_, _))) => :face(tap.spot.face)
+    else => :line(:level(tap.spot.up))
+  })
 }
 
 // A new rib starts at the cursor, and as thick as the last one.

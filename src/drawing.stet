@@ -167,15 +167,18 @@ fn draw_taps(edit frame: Frame, window: Window, state: App, selected: Tap?) {
   cursor = window.sheet.place_of(state.cursor)
   window.put(edit frame, cursor, "+", Style { reverse: true, bold: true })
 
-  // Taps can share a character when zoomed out, so those with a problem are drawn last.
+  // Taps can share a character when zoomed out. So it's marked if any of them is in the group, and
+  // those with a problem are drawn last.
+  members = state.selected_group()?.taps_in(state.survey.layout) else []
+  marked = Set.of(members.map(tap => window.sheet.place_of(tap.spot)))
   for patch in state.survey.patches()
       .sorted_by(patch => (patch.is_crowded(), patch.is_too_large())) {
     place = window.sheet.place_of(patch.tap.spot)
     (glyph, style) = if patch.is_crowded() {
-      ("!", crowded)
+      (if marked.has(place) { "‼" } else { "!" }, crowded)
     } else {
       plain = Style { color: :numbered(231), background: shade(patch, selected) }
-      (if patch.tap == selected { "◉" } else { "●" }, plain)
+      (if marked.has(place) { "◆" } else if patch.tap == selected { "◉" } else { "●" }, plain)
     }
 
     window.put(edit frame, place, glyph, Style { ..style, reverse: place == cursor })

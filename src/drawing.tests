@@ -1,3 +1,4 @@
+import ./group { Group }
 import ./helpers { Sketch, at, layout_of }
 import ./layout { Limits, usual_limits }
 import ./tower { Tower }
@@ -59,6 +60,26 @@ test "a tap's mark shows the worst flag of those that share its character" (sket
       expect is_red(style) == sharing.any(other => other.area > other.max_area)
     }
   }
+}
+
+test "a group's taps are marked, and that changes no flag and nothing else" (
+  sketch: Sketch,
+  choice: u8,
+) {
+  state = App.new(sketch.layout())
+  taps = state.survey.layout.taps
+  if taps.is_empty() { return }
+
+  spot = taps[choice % taps.size].spot
+  chosen: Group =
+    each(:line(:level(spot.up)), :line(:column(spot.face, spot.across)), :face(spot.face))
+  var expected = drawn(state)
+  for tap in chosen.taps_in(state.survey.layout) {
+    (row, column) = position(tap.spot, state)
+    expected[row][column].0 = if expected[row][column].0 is '!' | '‼' { '‼' } else { '◆' }
+  }
+
+  expect drawn(App { ..state, mode: :selecting(chosen) }) == expected
 }
 
 test "a tap whose patch is too large isn't hidden by one whose patch is fine" {

@@ -33,8 +33,11 @@ const help = """
   e                  export the schedule    u, U       undo or redo
   q                  save and quit
 
+  w                  select the tap's level, then its column, then its face
+
   ●  a tap                        ◉  the tap that the keys act on
   !  too close to another tap     ·  a patch that's too large (red)
+  ◆  a tap in the selected group  ‼  one of those that's too close
   ║  a rib                        ━  a corner zone
   """
 
@@ -46,6 +49,10 @@ pub fn show(edit state: App) {
   if state.pending_row() is some(pending) {
     ui.label("Row of {pending.spots().size} from {pending.first.across}, {pending.first.up}")
     ui.label("Move the cursor to set its other end. A hole marked × will be left out.")
+  } else if state.selected_group() is some(chosen) {
+    count = chosen.taps_in(state.survey.layout).size
+    ui.label("{chosen.name()}: {count.with_noun("tap", "taps")}")
+    ui.label("")
   } else if state.mode is :asking_to_replace(found) {
     ui.label("")
     ui.text(replace_question(state, found), style: caution)
@@ -67,6 +74,7 @@ pub fn show(edit state: App) {
     :filling(_) => form_dialog(edit state)
     :laying_row(_) => row_keys(edit state)
     :moving(_) => moving_keys(edit state)
+    :selecting(_) => group_keys(edit state)
     :reading_help => help_dialog(edit state)
     :asking_to_replace(_) => answer_keys(edit state)
   }
@@ -79,6 +87,7 @@ fn browsing_keys(edit state: App) {
   if ui.is_pressed(:char('R')) { state.begin_row(is_upright: true) }
   if ui.is_pressed(:char('x'), help: "remove") or ui.is_pressed(:delete) { state.remove_tap() }
   if ui.is_pressed(:char('m')) { state.pick_up() }
+  if ui.is_pressed(:char('w')) { state.select_next_group() }
   if ui.is_pressed(:char('u'), help: "undo") { state.undo() }
   if ui.is_pressed(:char('U')) { state.redo() }
   if ui.is_pressed(:char('c')) { state.begin_channel() }
@@ -108,6 +117,11 @@ fn row_keys(edit state: App) {
 fn moving_keys(edit state: App) {
   cursor_keys(edit state)
   if ui.is_pressed(:enter, help: "move the tap here") { state.put_down() }
+  if ui.is_pressed(:escape, help: "cancel") { state.mode = :browsing }
+}
+
+fn group_keys(edit state: App) {
+  if ui.is_pressed(:char('w'), help: "next group") { state.select_next_group() }
   if ui.is_pressed(:escape, help: "cancel") { state.mode = :browsing }
 }
 

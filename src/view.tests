@@ -284,6 +284,27 @@ test "n visits each flagged tap in turn" {
   }
 }
 
+test "w selects the nearest tap's level, column and face in turn, until Escape" {
+  var desk = after("r\rkkt\tjjt\x1b[ZL")
+  for (name, marks) in [
+    ("Level 10: 6 taps", 6),
+    ("South column 5: 2 taps", 2),
+    ("South face: 6 taps", 6),
+    ("Level 10: 6 taps", 6),
+  ] {
+    desk.press("w")
+    expect desk.screen.contains(name) and desk.screen.count("◆") + desk.screen.count("‼") == marks
+  }
+
+  desk.press("\x1b")
+  expect desk.state.mode is :browsing and not desk.screen.contains("◆")
+}
+
+test "w complains on a face with no taps" {
+  desk = after("t\tw")
+  expect desk.screen.contains("There's no tap on this face.") and desk.state.mode is :browsing
+}
+
 test "the help and the line of keys fit an 80 by 24 screen" {
   var desk = after("?")
   for line in help.lines() { expect desk.screen.contains(line) }
