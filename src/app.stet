@@ -24,6 +24,7 @@ pub type Mode =
   | laying_row(first: Spot)
   | moving(Tap)
   | selecting(Group)
+  | copying_face(Face)
   | reading_help
   | asking_to_replace(Unfamiliar)
 
@@ -280,7 +281,11 @@ pub fn App.place_row(edit self) {
 
 // The group that the keys act on.
 pub fn App.selected_group(self) -> Group? {
-  if @mode is :selecting(chosen) { chosen } else { none }
+  match @mode {
+    :selecting(chosen) => chosen
+    :copying_face(face) => Group.face(face)
+    else => none
+  }
 }
 
 // Goes from the nearest tap's level to its column, to its face, and round again.
@@ -291,6 +296,23 @@ pub fn App.select_next_group(edit self) {
     :selecting(:line(:column(_, _))) => :face(tap.spot.face)
     else => :line(:level(tap.spot.up))
   })
+}
+
+pub fn App.begin_group_copy(edit self) {
+  if @mode is :selecting(:face(face)) { @mode = :copying_face(face) }
+}
+
+// If the copy is refused, another face can still be chosen.
+pub fn App.copy_face_to(edit self, faces: [Face]) {
+  :copying_face(original) = @mode else return
+  targets = faces.map(face => Group.face(face))
+  @apply(
+    (edit draft) => Group.face(original).copy_to(targets, edit draft).message()
+  ) catch refusal {
+    return @complain(explain(refusal))
+  }
+
+  @mode = :browsing
 }
 
 // A new rib starts at the cursor, and as thick as the last one.

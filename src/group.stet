@@ -1,6 +1,9 @@
 // Taps that are edited together: a level, a column or a whole face.
-import ./layout { Layout, Tap }
-import ./tower { Face, Offset, Spot }
+import ./layout { Layout, Refusal, Tap }
+import ./tower { Face, Length, Offset, Spot }
+
+// A larger copy is a typing mistake.
+const max_holes = 2000
 
 // A level runs around all four faces, and a column runs up one.
 pub type Line = level(up: Offset) | column(Face, across: Offset)
@@ -34,4 +37,64 @@ pub fn Group.name(self) -> Text {
     :line(:column(face, across)) => "{face.title} column {across}"
     :face(face) => "{face.title} face"
   }
+}
+
+// Returns the spot on this line that's straight above, below or beside another.
+fn Line.spot_for(self, spot: Spot) -> Spot {
+  match self {
+    :level(up) => Spot { ..spot, up }
+    :column(face, across) => Spot { face, across, up: spot.up }
+  }
+}
+
+// Returns the spot in this group that a hole is copied to.
+fn Group.spot_for(self, spot: Spot, layout: Layout) -> Spot {
+  match self {
+    :line(line) => line.spot_for(spot)
+    :face(face) => {
+      (from, to) = (layout.tower.face_width(spot.face), layout.tower.face_width(face))
+      Spot { face, across: refit(spot.across, from, to, layout.limits.corner_zone), up: spot.up }
+    }
+  }
+}
+
+// Takes a distance across a face of one width to a face of another. The corner zones keep their
+// size and the stretch between them is scaled, or the whole face is if either has no stretch.
+fn refit(across: Offset, from: Length, to: Length, corner_zone: Offset) -> Offset {
+  require across <= from
+
+  // Measuring from the nearer edge, and rounding a half down, sends a half toward that edge.
+  gap = min(across, from - across)
+  zone = if min(from, to) > 2 * corner_zone { corner_zone } else { 0 }
+  new_gap = if gap <= zone {
+    gap
+  } else {
+    zone + round_half_down((gap - zone) * (to - 2 * zone), from - 2 * zone)
+  }
+
+  if gap == across { new_gap } else { to - new_gap }
+}
+
+fn round_half_down(dividend: Int, divisor: Int) -> Int {
+  (2 * dividend + divisor - 1) / (2 * divisor)
+}
+
+// What came of a copy. The holes that were left out are in the order that they were tried.
+pub data Copied { tried: Int, left_out: List<Spot> }
+
+// Copies the group's taps to each of the targets in turn.
+pub fn Group.copy_to(self, targets: [Group], edit layout: Layout) -> Copied {
+  originals = @taps_in(layout)
+  tried = originals.size * targets.size
+  if tried > max_holes { fail Refusal.too_many_holes(tried, max_holes) }
+
+  spots = targets.flat_map(target => originals.map(tap => target.spot_for(tap.spot, layout)))
+  Copied { tried, left_out: layout.place_all(spots) }
+}
+
+pub fn Copied.message(self) -> Text {
+  taps = @tried.with_noun("tap", "taps")
+  first = @left_out.first() else return "Copied {taps}."
+  "Copied {(@tried - @left_out.size).with_commas()} of {taps}. "
+    + "First left out: {first.face.name}, {first.across} across, {first.up} up."
 }

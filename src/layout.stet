@@ -105,6 +105,7 @@ pub type Refusal =
   | spot_taken(Channel)
   | channel_taken(Channel)
   | for_tap(Channel, Refusal)
+  | too_many_holes(tried: Int, most: Int)
 
 pub fn Refusal.message(self) -> Text {
   match self {
@@ -114,6 +115,8 @@ pub fn Refusal.message(self) -> Text {
     :spot_taken(channel) => "tap {channel} is already there"
     :channel_taken(channel) => "channel {channel} is in use"
     :for_tap(channel, reason) => "for tap {channel}, {reason.message()}"
+    :too_many_holes(tried, most) =>
+      "it would try {tried.with_commas()} holes, and the most is {most.with_commas()}"
   }
 }
 
@@ -262,6 +265,25 @@ pub fn Layout.place(edit self, spot: Spot) -> Channel {
   channel = @free_channel()
   @add(Tap { spot, channel })
   channel
+}
+
+// Places a tap at each spot in turn, and returns the spots that were left out. It's `place` in a
+// loop, but doesn't search all the channels again for each tap.
+pub fn Layout.place_all(edit self, spots: [Spot]) -> List<Spot> {
+  used = Set.of(@taps.map(tap => tap.channel))
+  var channel: Channel = 1, left_out = List<Spot>()
+  for spot in spots {
+    if @obstacle_at(spot) is not none {
+      left_out.push(spot)
+      continue
+    }
+
+    while used.has(channel) { channel += 1 }
+    @add(Tap { spot, channel })
+    channel += 1
+  }
+
+  left_out
 }
 
 fn Layout.free_channel(self) -> Channel {

@@ -1,4 +1,4 @@
-import ./helpers { at, layout_of }
+import ./helpers { Sketch, Small, at, layout_of }
 
 fn channels(layout: Layout) -> List<Int> { layout.taps.map(tap => Int(tap.channel)) }
 
@@ -13,6 +13,19 @@ test "a removed tap's channel goes to the next one, and the others keep theirs" 
   expect channels(layout) == [1, 3]
   expect layout.place(at(:east, 10, 10)) == 2
   expect layout.place(at(:east, 20, 10)) == 4
+}
+
+test "placing many taps at once is the same as placing each in turn" (
+  sketch: Sketch,
+  places: List<(Face, Small, Small)>,
+) {
+  spots = places.map(((face, across, up)) => at(face, across, up))
+  var at_once = sketch.layout(), in_turn = sketch.layout(), refused = List<Spot>()
+  for spot in spots + spots {
+    _ = in_turn.place(spot) catch _ { refused.push(spot) }
+  }
+
+  expect at_once.place_all(spots + spots) == refused and at_once == in_turn
 }
 
 test "a hole has to clear the wall's thickness and the clearance, on all four sides" {

@@ -6,6 +6,7 @@ import ./drawing
 import ./form { Form }
 import ./schedule { Unfamiliar }
 import ./spacing
+import ./tower { Face }
 
 const rows_per_page = 10
 
@@ -34,6 +35,7 @@ const help = """
   q                  save and quit
 
   w                  select the tap's level, then its column, then its face
+  then C             copy that group
 
   ●  a tap                        ◉  the tap that the keys act on
   !  too close to another tap     ·  a patch that's too large (red)
@@ -52,7 +54,7 @@ pub fn show(edit state: App) {
   } else if state.selected_group() is some(chosen) {
     count = chosen.taps_in(state.survey.layout).size
     ui.label("{chosen.name()}: {count.with_noun("tap", "taps")}")
-    ui.label("")
+    ui.label(if state.mode is :copying_face(_) { "Copy it to which face?" } else { "" })
   } else if state.mode is :asking_to_replace(found) {
     ui.label("")
     ui.text(replace_question(state, found), style: caution)
@@ -75,6 +77,7 @@ pub fn show(edit state: App) {
     :laying_row(_) => row_keys(edit state)
     :moving(_) => moving_keys(edit state)
     :selecting(_) => group_keys(edit state)
+    :copying_face(face) => face_keys(edit state, face)
     :reading_help => help_dialog(edit state)
     :asking_to_replace(_) => answer_keys(edit state)
   }
@@ -122,6 +125,17 @@ fn moving_keys(edit state: App) {
 
 fn group_keys(edit state: App) {
   if ui.is_pressed(:char('w'), help: "next group") { state.select_next_group() }
+  if ui.is_pressed(:char('C'), help: "copy") { state.begin_group_copy() }
+  if ui.is_pressed(:escape, help: "cancel") { state.mode = :browsing }
+}
+
+fn face_keys(edit state: App, original: Face) {
+  others = Face.all.filter(face => face != original)
+  for face in others {
+    if ui.is_pressed(:char(Char(face.name[0])), help: face.name) { state.copy_face_to([face]) }
+  }
+
+  if ui.is_pressed(:char('a'), help: "all three") { state.copy_face_to(others) }
   if ui.is_pressed(:escape, help: "cancel") { state.mode = :browsing }
 }
 

@@ -1,9 +1,9 @@
 // A Session runs the view with no terminal.
-import ./helpers { Sketch }
+import ./helpers { Sketch, at, layout_of }
 import ./layout { Layout, Limits, Plan, Tap, usual_tower }
 import ./rib { Rib }
 import ./schedule
-import ./tower { Face, Spot, Tower }
+import ./tower { Face, Offset, Spot, Tower }
 
 // The editor, and the terminal that it's on.
 type Desk { state: App, session: ui.Session, screen: Text = "" }
@@ -303,6 +303,75 @@ test "w selects the nearest tap's level, column and face in turn, until Escape" 
 test "w complains on a face with no taps" {
   desk = after("t\tw")
   expect desk.screen.contains("There's no tap on this face.") and desk.state.mode is :browsing
+}
+
+// Five taps on each face, 20 up, with the cursor on tap 1.
+fn ring() -> Desk { after("s114\t76\t457\rf150\rf300\rg9\t20\rr\rwwwCa") }
+
+fn Desk.layout(self) -> Layout { @state.survey.layout }
+
+// Returns where the taps on these channels are.
+fn Desk.spots(self, first: Int, last: Int) -> List<Spot> {
+  @state.survey.layout.taps
+    .filter(tap => first <= tap.channel <= last)
+    .sorted_by(tap => tap.channel)
+    .map(tap => tap.spot)
+}
+
+fn along(face: Face, distances: [Offset], up: Offset) -> List<Spot> {
+  distances.map(across => at(face, across, up))
+}
+
+fn ring_at(up: Offset) -> List<Spot> {
+  Face.all.flat_map(face => {
+    along(
+      face,
+      if face is :south | :north { [9, 33, 57, 81, 105] } else { [9, 24, 38, 52, 67] },
+      up,
+    )
+  })
+}
+
+test "C and a copy a face to the three others" {
+  desk = ring()
+  expect desk.screen.contains("Copied 15 taps.") and desk.state.mode is :browsing
+  expect desk.spots(1, 20) == ring_at(20) and desk.layout().taps.size == 20
+}
+
+test "a copy to a narrower face keeps its corner taps at their corners" {
+  (setup, message, distances) = each(
+    ("", "Copied 5 of 6 taps. First left out: east, 10 across, 100 up.", [10, 11, 30, 49, 55][..]),
+    (
+      "s\t\t\t\t\t\t\t30\r",
+      "Copied 5 of 6 taps. First left out: east, 57 across, 100 up.",
+      [6, 7, 8, 30, 52][..],
+    ),
+    ("s\t61\r", "Copied 6 taps.", [10, 11, 12, 30, 49, 56][..]),
+  )
+  var desk = after("s\t60\r")
+  for across in [10, 11, 13, 50, 87, 95] { desk.press("g{across}\t100\rt") }
+  desk.press("{setup}wwwCe")
+  expect desk.screen.contains(message)
+  expect desk.spots(7, 99) == distances.map(across => at(:east, across, 100))
+}
+
+test "the question lists the other faces, and w then means west" {
+  var desk = after("\ttwwwC")
+  expect desk.screen.contains("East face: 1 tap") and desk.screen.contains("◆")
+  expect desk.screen.contains("s south  n north  w west  a all three")
+  desk.press("w")
+  expect desk.spots(2, 99) == [at(:west, 5, 10)] and desk.screen.contains("Copied 1 tap.")
+}
+
+test "a face's copy of over 2,000 holes is refused, and one face can be chosen instead" {
+  spots = List.filled_by(667, i => at(:south, 5 + i % 23, 5 + i / 23))
+  tower = Tower { ..usual_tower, width: 40, depth: 40, height: 40 }
+  var desk = Desk { state: App.new(layout_of(spots, tower)), session: ui.Session.new((80, 24)) }
+  desk.press("wwwCa")
+  expect desk.screen.contains("it would try 2,001 holes, and the most is 2,000.")
+  expect desk.layout().taps.size == 667 and desk.state.past.is_empty()
+  desk.press("n")
+  expect desk.screen.contains("Copied 667 taps.")
 }
 
 test "the help and the line of keys fit an 80 by 24 screen" {
