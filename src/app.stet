@@ -298,6 +298,14 @@ pub fn App.select_next_group(edit self) {
   })
 }
 
+pub fn App.remove_group(edit self) {
+  chosen = @selected_group() else return
+  @attempt(
+    (edit draft) => "Removed {chosen.remove_from(edit draft).size.with_noun("tap", "taps")}."
+  )
+  @mode = :browsing
+}
+
 pub fn App.begin_group_copy(edit self) {
   if @mode is :selecting(:face(face)) { @mode = :copying_face(face) }
 }

@@ -39,6 +39,13 @@ pub fn Group.name(self) -> Text {
   }
 }
 
+// Returns the taps that were removed, in the schedule's order.
+pub fn Group.remove_from(self, edit layout: Layout) -> List<Tap> {
+  taps = @taps_in(layout)
+  for tap in taps { layout.remove(tap.channel) }
+  taps
+}
+
 // Returns the spot on this line that's straight above, below or beside another.
 fn Line.spot_for(self, spot: Spot) -> Spot {
   match self {

@@ -35,7 +35,7 @@ const help = """
   q                  save and quit
 
   w                  select the tap's level, then its column, then its face
-  then C             copy that group
+  then x, C          remove or copy that group
 
   ●  a tap                        ◉  the tap that the keys act on
   !  too close to another tap     ·  a patch that's too large (red)
@@ -125,6 +125,10 @@ fn moving_keys(edit state: App) {
 
 fn group_keys(edit state: App) {
   if ui.is_pressed(:char('w'), help: "next group") { state.select_next_group() }
+  if ui.is_pressed(:char('x'), help: "remove") or ui.is_pressed(:delete, help: "remove") {
+    state.remove_group()
+  }
+
   if ui.is_pressed(:char('C'), help: "copy") { state.begin_group_copy() }
   if ui.is_pressed(:escape, help: "cancel") { state.mode = :browsing }
 }

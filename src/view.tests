@@ -374,6 +374,40 @@ test "a face's copy of over 2,000 holes is refused, and one face can be chosen i
   expect desk.screen.contains("Copied 667 taps.")
 }
 
+test "x or Delete removes a group, and one u brings it back" {
+  (keys, message, left) =
+    each(("w", "Removed 20 taps.", 0), ("ww", "Removed 1 tap.", 19), ("www", "Removed 5 taps.", 15))
+  var desk = ring()
+  desk.press(keys + each("x", "\x1b[3~"))
+  expect desk.screen.contains(message) and desk.state.mode is :browsing
+  expect desk.spots(1, 20) == ring_at(20).last_items(left)
+  desk.press("u")
+  expect desk.layout() == ring().layout()
+}
+
+test "a face that's removed and copied again has its old channels" {
+  var desk = ring()
+  for name in ["Level 20: 20 taps", "South column 9: 1 tap", "South face: 5 taps", "Level 20"] {
+    desk.press("w")
+    expect desk.screen.contains(name)
+    before = copy desk.state
+    desk.press("tueq")
+    expect desk.state == before and not desk.session.has_quit()
+  }
+
+  desk.press("\x1b")
+  desk.press("x")
+  expect desk.spots(1, 20) == ring_at(20)[1..]
+  desk.press("u\twwwx")
+  expect desk.screen.contains("Removed 5 taps.")
+  desk.press("w")
+  expect desk.screen.contains("There's no tap on this face.")
+  desk.press("\x1b[ZwwwCs")
+  expect desk.state.mode is :copying_face(:south) and desk.layout().taps.size == 15
+  desk.press("e")
+  expect desk.screen.contains("Copied 5 taps.") and desk.layout() == ring().layout()
+}
+
 test "the help and the line of keys fit an 80 by 24 screen" {
   var desk = after("?")
   for line in help.lines() { expect desk.screen.contains(line) }
