@@ -283,6 +283,7 @@ pub fn App.place_row(edit self) {
 pub fn App.selected_group(self) -> Group? {
   match @mode {
     :selecting(chosen) => chosen
+    :filling(Form { purpose: :move_line(line), .. }) => Group.line(line)
     :copying_face(face) => Group.face(face)
     else => none
   }
@@ -304,6 +305,14 @@ pub fn App.remove_group(edit self) {
     (edit draft) => "Removed {chosen.remove_from(edit draft).size.with_noun("tap", "taps")}."
   )
   @mode = :browsing
+}
+
+pub fn App.begin_group_move(edit self) {
+  chosen = @selected_group() else return
+  match chosen {
+    :line(line) => @mode = :filling(form.move_line(line))
+    :face(_) => @complain("A face can't be moved.")
+  }
 }
 
 pub fn App.begin_group_copy(edit self) {
@@ -390,6 +399,10 @@ fn App.carry_out(edit self, filled: Form) {
         draft.add_rib(rib)
         "Added {rib.name()}."
       })
+    }
+    :move_line(line) => {
+      offset = filled.new_place(line)
+      @apply((edit draft) => "Moved {line.move_to(offset, edit draft).with_noun("tap", "taps")}.")
     }
     :go_to => @cursor = Spot {
       face: @cursor.face,

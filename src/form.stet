@@ -1,4 +1,5 @@
 // A few whole numbers that are typed in together.
+import ./group { Line }
 import ./layout { Channel, Limits, Plan, Scanners, Tap }
 import ./rib { Course, Rib }
 import ./tower { Length, Offset, Spot, Tower, max_length }
@@ -21,7 +22,7 @@ pub table Entry   | label: Str                | unit: Str {
   thickness       | "Thickness"               | "mm"
 }
 
-pub type Purpose = setup | go_to | rib(Course) | channel(Tap)
+pub type Purpose = setup | go_to | rib(Course) | channel(Tap) | move_line(Line)
 
 // A field keeps all that's typed, and not just the digits, or 12.5 would be read as 125.
 pub data Field { entry: Entry, typed: Text }
@@ -85,6 +86,19 @@ pub fn new_channel(tap: Tap) -> Form {
     purpose: :channel(tap),
     title: "Connect tap {tap.channel} to another channel",
     fields: fields([(:channel, tap.channel)]),
+  }
+}
+
+// The field that says where a level or a column goes.
+fn place_entry(line: Line) -> Entry {
+  if line is :level(_) { :up } else { :across }
+}
+
+pub fn move_line(line: Line) -> Form {
+  Form {
+    purpose: :move_line(line),
+    title: "Move the whole {line.noun()}",
+    fields: fields([(place_entry(line), line.offset())]),
   }
 }
 
@@ -156,3 +170,6 @@ pub fn Form.channel(self) -> Channel { @number(:channel, 1) }
 pub fn Form.rib(self, course: Course, tower: Tower) -> Rib {
   Rib { course, center: @number(:center, 0, course.span(tower)), thickness: @length(:thickness) }
 }
+
+// A place that's off the face is left for the layout to refuse, since that names the tap.
+pub fn Form.new_place(self, line: Line) -> Offset { @offset(place_entry(line)) }

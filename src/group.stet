@@ -8,6 +8,26 @@ const max_holes = 2000
 // A level runs around all four faces, and a column runs up one.
 pub type Line = level(up: Offset) | column(Face, across: Offset)
 
+pub fn Line.noun(self) -> Str {
+  if self is :level(_) { "level" } else { "column" }
+}
+
+// A level's height, or a column's distance across.
+pub fn Line.offset(self) -> Offset {
+  match self {
+    :level(up) => up
+    :column(_, across) => across
+  }
+}
+
+// Returns the level at another height, or the column at another distance across the same face.
+fn Line.at(self, offset: Offset) -> Line {
+  match self {
+    :level(_) => :level(offset)
+    :column(face, _) => :column(face, offset)
+  }
+}
+
 pub type Group = line(Line) | face(Face)
 
 pub fn Group.has(self, spot: Spot) -> Bool {
@@ -52,6 +72,19 @@ fn Line.spot_for(self, spot: Spot) -> Spot {
     :level(up) => Spot { ..spot, up }
     :column(face, across) => Spot { face, across, up: spot.up }
   }
+}
+
+// Moves all of the line's taps or none of them, and returns how many there are.
+pub fn Line.move_to(self, offset: Offset, edit layout: Layout) -> Int {
+  var draft = copy layout
+  taps = Group.line(self).remove_from(edit draft)
+  for tap in taps {
+    moved = Tap { ..tap, spot: @at(offset).spot_for(tap.spot) }
+    draft.add(moved) catch reason { fail Refusal.for_tap(tap.channel, reason) }
+  }
+
+  layout = draft
+  taps.size
 }
 
 // Returns the spot in this group that a hole is copied to.

@@ -35,7 +35,7 @@ const help = """
   q                  save and quit
 
   w                  select the tap's level, then its column, then its face
-  then x, C          remove or copy that group
+  then x, m, C       remove, move or copy that group
 
   ●  a tap                        ◉  the tap that the keys act on
   !  too close to another tap     ·  a patch that's too large (red)
@@ -129,6 +129,7 @@ fn group_keys(edit state: App) {
     state.remove_group()
   }
 
+  if ui.is_pressed(:char('m'), help: "move") { state.begin_group_move() }
   if ui.is_pressed(:char('C'), help: "copy") { state.begin_group_copy() }
   if ui.is_pressed(:escape, help: "cancel") { state.mode = :browsing }
 }

@@ -408,6 +408,48 @@ test "a face that's removed and copied again has its old channels" {
   expect desk.screen.contains("Copied 5 taps.") and desk.layout() == ring().layout()
 }
 
+// Returns what the open form complains of. The screen wraps it.
+fn Desk.problem(self) -> Text? {
+  if @state.mode is :filling(open) { open.problem } else { none }
+}
+
+test "a level moves whole, or else the form names the first tap that can't" {
+  var desk = ring()
+  desk.press("\x1b[Zg38\t200\rt\tg9\t20\rwm")
+  before = desk.layout()
+  for (height, reason) in [
+    ("200", "for tap 18, tap 21 is already there"),
+    ("153", "for tap 1, the hole would hit the floor rib at 150 up"),
+    ("453", "for tap 1, the hole would be too near the edge of the face"),
+    ("500", "for tap 1, the hole would be too near the edge of the face"),
+  ] {
+    desk.press("{height}\r")
+    expect desk.problem() == "Can't do that: {reason}." and desk.layout() == before
+    expect desk.screen.contains("Level 20: 20 taps")
+    desk.press("\x7f\x7f\x7f")
+  }
+
+  desk.press("154\r")
+  expect desk.screen.contains("Moved 20 taps.") and desk.state.mode is :browsing
+  expect desk.spots(1, 99) == ring_at(154) + [at(:west, 38, 200)]
+  desk.press("u")
+  expect desk.layout() == before
+}
+
+test "a move to the same place leaves nothing to undo" {
+  var desk = ring()
+  desk.press("{each("w", "ww")}m\r")
+  expect desk.state.mode is :browsing and desk.layout() == ring().layout()
+  desk.press("u")
+  expect desk.layout().taps.size == 5
+}
+
+test "a face can't be moved, and stays selected" {
+  desk = after("twwwm")
+  expect desk.screen.contains("A face can't be moved.")
+  expect desk.state.mode == :selecting(:face(:south))
+}
+
 test "the help and the line of keys fit an 80 by 24 screen" {
   var desk = after("?")
   for line in help.lines() { expect desk.screen.contains(line) }
