@@ -48,6 +48,8 @@ None.
 - Selecting, moving, copying or removing a group leaves the cursor where it is.
 - A group's move that's refused names the first tap in the schedule's order that can't go there, and
   why. A place that's off the face counts as too near its edge.
+- After a group's form is refused, typing replaces the number, and Backspace corrects it. In the
+  other forms, typing adds to it.
 - The form for copying a level or a column refuses a place that `g` would, no copies, or more copies
   than there are millimeters to the last one.
 - A tap that's copied to another face is rounded to the nearest millimeter. A half goes toward the

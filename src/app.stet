@@ -283,7 +283,7 @@ pub fn App.place_row(edit self) {
 pub fn App.selected_group(self) -> Group? {
   match @mode {
     :selecting(chosen) => chosen
-    :filling(Form { purpose: :move_line(line), .. }) => Group.line(line)
+    :filling(open) => open.line().map(line => Group.line(line))
     :copying_face(face) => Group.face(face)
     else => none
   }
@@ -361,7 +361,7 @@ pub fn App.submit(edit self) {
       Refusal(refusal) => explain(refusal)
     }
 
-    @mode = :filling(Form { ..filled, problem })
+    @mode = :filling(filled.refused(problem))
     return
   }
 

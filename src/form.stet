@@ -102,6 +102,16 @@ pub fn move_line(line: Line) -> Form {
   }
 }
 
+// The level or the column that the form is about.
+pub fn Form.line(self) -> Line? {
+  if @purpose is :move_line(line) { line } else { none }
+}
+
+// A group is often tried in several places, so what's typed next replaces its refused number.
+pub fn Form.refused(self, problem: Str) -> Form {
+  Form { ..self, problem, is_typing: @is_typing and @line() is none }
+}
+
 pub fn Form.move_focus(edit self, steps: Int) {
   @focus = (@focus + steps).floor_mod(@fields.size)
   @is_typing = false

@@ -426,7 +426,6 @@ test "a level moves whole, or else the form names the first tap that can't" {
     desk.press("{height}\r")
     expect desk.problem() == "Can't do that: {reason}." and desk.layout() == before
     expect desk.screen.contains("Level 20: 20 taps")
-    desk.press("\x7f\x7f\x7f")
   }
 
   desk.press("154\r")
@@ -434,6 +433,10 @@ test "a level moves whole, or else the form names the first tap that can't" {
   expect desk.spots(1, 99) == ring_at(154) + [at(:west, 38, 200)]
   desk.press("u")
   expect desk.layout() == before
+}
+
+test "a group's refused number can be typed over, or corrected" {
+  expect after("twm399\r{each("390", "\x7f0")}\r").spots(1, 1) == [at(:south, 5, 390)]
 }
 
 test "a move to the same place leaves nothing to undo" {
