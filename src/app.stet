@@ -316,7 +316,11 @@ pub fn App.begin_group_move(edit self) {
 }
 
 pub fn App.begin_group_copy(edit self) {
-  if @mode is :selecting(:face(face)) { @mode = :copying_face(face) }
+  chosen = @selected_group() else return
+  @mode = match chosen {
+    :line(line) => :filling(form.copy_line(line))
+    :face(face) => :copying_face(face)
+  }
 }
 
 // If the copy is refused, another face can still be chosen.
@@ -403,6 +407,10 @@ fn App.carry_out(edit self, filled: Form) {
     :move_line(line) => {
       offset = filled.new_place(line)
       @apply((edit draft) => "Moved {line.move_to(offset, edit draft).with_noun("tap", "taps")}.")
+    }
+    :copy_line(line) => {
+      targets = filled.copies(line, tower)
+      @apply((edit draft) => Group.line(line).copy_to(targets, edit draft).message())
     }
     :go_to => @cursor = Spot {
       face: @cursor.face,

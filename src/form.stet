@@ -1,5 +1,5 @@
 // A few whole numbers that are typed in together.
-import ./group { Line }
+import ./group { Group, Line }
 import ./layout { Channel, Limits, Plan, Scanners, Tap }
 import ./rib { Course, Rib }
 import ./tower { Length, Offset, Spot, Tower, max_length }
@@ -20,9 +20,10 @@ pub table Entry   | label: Str                | unit: Str {
   up              | "Above the base"          | "mm"
   center          | "Center"                  | "mm"
   thickness       | "Thickness"               | "mm"
+  copies          | "Copies"                  | ""
 }
 
-pub type Purpose = setup | go_to | rib(Course) | channel(Tap) | move_line(Line)
+pub type Purpose = setup | go_to | rib(Course) | channel(Tap) | move_line(Line) | copy_line(Line)
 
 // A field keeps all that's typed, and not just the digits, or 12.5 would be read as 125.
 pub data Field { entry: Entry, typed: Text }
@@ -102,9 +103,17 @@ pub fn move_line(line: Line) -> Form {
   }
 }
 
+pub fn copy_line(line: Line) -> Form {
+  Form {
+    purpose: :copy_line(line),
+    title: "Where does the {line.noun()}'s last copy go?",
+    fields: fields([(place_entry(line), line.offset()), (:copies, 1)]),
+  }
+}
+
 // The level or the column that the form is about.
 pub fn Form.line(self) -> Line? {
-  if @purpose is :move_line(line) { line } else { none }
+  if @purpose is :move_line(line) | :copy_line(line) { line } else { none }
 }
 
 // A group is often tried in several places, so what's typed next replaces its refused number.
@@ -183,3 +192,14 @@ pub fn Form.rib(self, course: Course, tower: Tower) -> Rib {
 
 // A place that's off the face is left for the layout to refuse, since that names the tap.
 pub fn Form.new_place(self, line: Line) -> Offset { @offset(place_entry(line)) }
+
+// Returns where the copies of a level or a column go.
+pub fn Form.copies(self, line: Line, tower: Tower) -> List<Group> {
+  span = if line is :column(face, _) { tower.face_width(face) } else { tower.height }
+  last: Offset = @number(place_entry(line), 1, span - 1)
+  if last == line.offset() {
+    fail Invalid { message: "The last copy can't go where the {line.noun()} already is." }
+  }
+
+  line.copies(last, @number(:copies, 1, (last - line.offset()).abs()))
+}

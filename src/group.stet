@@ -1,5 +1,6 @@
 // Taps that are edited together: a level, a column or a whole face.
 import ./layout { Layout, Refusal, Tap }
+import ./row
 import ./tower { Face, Length, Offset, Spot }
 
 // A larger copy is a typing mistake.
@@ -29,6 +30,12 @@ fn Line.at(self, offset: Offset) -> Line {
 }
 
 pub type Group = line(Line) | face(Face)
+
+// Returns where a line's copies go, nearest first. They're spaced as the holes of a row that begins
+// at the original.
+pub fn Line.copies(self, last: Offset, count: Size) -> List<Group> {
+  List.filled_by(count, i => Group.line(@at(row.between(@offset(), last, i + 1, count))))
+}
 
 pub fn Group.has(self, spot: Spot) -> Bool {
   // The claims about edits tell a group's taps from the others by this.

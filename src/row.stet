@@ -21,7 +21,7 @@ pub fn Row.spots(self) -> List<Spot> {
 }
 
 // Rounds from the nearer end, so that a row that's centered on its face is symmetric.
-fn between(from: Offset, to: Offset, step: Int, steps: Int) -> Offset {
+pub fn between(from: Offset, to: Offset, step: Int, steps: Int) -> Offset {
   (near, far, part) = if 2 * step <= steps { (from, to, step) } else { (to, from, steps - step) }
   near + (far - near).sign() * ((2 * (far - near).abs() * part + steps) / (2 * steps))
 }

@@ -453,6 +453,102 @@ test "a face can't be moved, and stays selected" {
   expect desk.state.mode == :selecting(:face(:south))
 }
 
+test "C copies a level up the tower, and one u undoes all of it" {
+  var desk = ring()
+  desk.press("wC438\t11\r")
+  expect desk.screen.contains("Copied 220 taps.") and desk.state.mode is :browsing
+  expect desk.screen.lines()[0].contains("240 taps · 96 too large · 0 too close")
+  expect desk.spots(1, 240)
+    == List.filled_by(12, i => ring_at(20 + 38 * i)).flat_map(level => level)
+
+  copied = desk.layout()
+  for left in [20, 5] {
+    desk.press("u")
+    expect desk.layout().taps.size == left
+  }
+
+  desk.press("UU")
+  expect desk.layout() == copied
+}
+
+test "a copy counts the holes that it leaves out, and one that adds none leaves nothing to undo" {
+  var desk = ring()
+  desk.press("wC280\t2\r")
+  expect desk.screen.contains("Copied 20 of 40 taps. First left out: south, 9 across, 150 up.")
+  expect desk.spots(21, 99) == ring_at(280)
+  desk.press("wC280\r")
+  expect desk.screen.contains("Copied 0 of 20 taps. First left out: south, 9 across, 280 up.")
+  desk.press("u")
+  expect desk.layout() == ring().layout()
+}
+
+test "a column is moved and copied across its own face" {
+  var desk = ring()
+  desk.press("wC120\rww")
+  expect desk.screen.contains("South column 9: 2 taps")
+  desk.press("m33\r")
+  expect desk.problem() == "Can't do that: for tap 21, tap 22 is already there."
+  desk.press("6\r")
+  expect desk.spots(1, 20) == [at(:south, 6, 20)] + ring_at(20)[1..]
+  expect desk.spots(21, 99) == [at(:south, 6, 120)] + ring_at(120)[1..]
+  expect desk.screen.contains("Moved 2 taps.") and desk.screen.contains(" · 4 too close")
+
+  desk.press("wwC16\t3\r")
+  expect desk.screen.contains("Copied 6 taps.")
+  expect desk.spots(41, 99) == [9, 13, 16].flat_map(x => [at(:south, x, 120), at(:south, x, 20)])
+}
+
+test "a copy that's refused leaves the form open, and changes nothing" {
+  (keys, problem) = each(
+    ("wC20", "The last copy can't go where the level already is."),
+    ("wC457", "Above the base must be from 1 to 456."),
+    ("wC100\t0", "Copies must be from 1 to 80."),
+    ("wC23\t4", "Copies must be from 1 to 3."),
+    ("wC438\t101", "Can't do that: it would try 2,020 holes, and the most is 2,000."),
+    ("wC12.5", "Above the base must be a whole number, in digits only."),
+    ("wwC0", "From the left edge must be from 1 to 113."),
+    ("\twwC76", "From the left edge must be from 1 to 75."),
+    ("wwC6\t4", "Copies must be from 1 to 3."),
+  )
+  var desk = ring()
+  before = copy desk.state
+  desk.press("{keys}\r")
+  expect desk.problem() == problem
+  expect desk.state.survey == before.survey and desk.state.past == before.past
+}
+
+test "a copy can go on every millimeter, and try 2,000 holes" {
+  (keys, message, last) =
+    each(("23\t3", "Copied 60 taps.", 23), ("120\t100", "Copied 2,000 taps.", 120))
+  var desk = ring()
+  desk.press("wC{keys}\r")
+  expect desk.screen.contains(message)
+  expect desk.spots(1, 9999)
+    == List.filled_by(last - 19, i => ring_at(20 + i)).flat_map(level => level)
+}
+
+test "only the keys that are listed act on a group, and Escape ends it at any point" {
+  (opening_keys, acting, listed) = each(
+    (each("w", "ww", "www"), "wxmC", "w next group  x remove  delete remove  m move  shift+c copy"),
+    ("wwwC", "enwa", "e east  n north  w west  a all three"),
+    (each("wm", "wwm", "wC", "wwC"), "", "enter apply"),
+  )
+  var desk = after("t{opening_keys}")
+  expect desk.screen.contains(listed) and desk.screen.contains("escape cancel")
+  before = copy desk.state
+  if before.mode is not :filling(_) {
+    others: List<Text> = ["\r", "\t", "\x7f", "\x1b[A", "\x1b[5~", "\x1b[Z", "\x1b[200~x\x1b[201~"]
+    for keys in others + List.filled_by(95, i => "{Char(u8(' ' + i))}") {
+      if acting.contains(keys) { continue }
+      desk.press(keys)
+      expect desk.state == before and not desk.session.has_quit()
+    }
+  }
+
+  desk.press("\x1b")
+  expect desk.state == App { ..after("t").state, notice: none }
+}
+
 test "the help and the line of keys fit an 80 by 24 screen" {
   var desk = after("?")
   for line in help.lines() { expect desk.screen.contains(line) }
