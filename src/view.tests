@@ -628,6 +628,12 @@ fn Place.spot(self) -> Spot {
   Spot { face: @face, across: 2 + 4 * @column, up: 2 + 4 * @row }
 }
 
+table Reach | keys: Str {
+  level     | "w"
+  column    | "ww"
+  face      | "www"
+}
+
 type Step =
   | place(Place)
   | lay_row(Face, Quarter)
@@ -638,12 +644,21 @@ type Step =
   | add_rib(Place, is_floor: Bool)
   | remove_rib(Place)
   | set_clearance(Quarter)
+  | remove_group(Place, Reach)
+  | move_group(Place, Reach, Quarter)
+  | copy_line(Place, is_level: Bool, last: Quarter, count: Quarter)
+  | copy_face(Place, to: Face?)
   | undo
   | redo
 
 fn Desk.press_at(edit self, place: Place, keys: Str) {
   @state.cursor = place.spot()
   @press(keys)
+}
+
+fn Desk.press_on_group(edit self, place: Place, reach: Reach, keys: Str) {
+  @press_at(place, reach.keys)
+  if @state.mode is :selecting(_) { @press(keys) }
 }
 
 fn Desk.take_step(edit self, step: Step) {
@@ -660,6 +675,11 @@ fn Desk.take_step(edit self, step: Step) {
     :add_rib(place, is_floor) => @press_at(place, if is_floor { "f\r" } else { "v\r" })
     :remove_rib(place) => @press_at(place, "X")
     :set_clearance(clearance) => @press("s\t\t\t\t{clearance}\r")
+    :remove_group(place, reach) => @press_on_group(place, reach, "x")
+    :move_group(place, reach, to) => @press_on_group(place, reach, "m{2 + 4 * to}\r")
+    :copy_line(place, is_level, last, count) =>
+      @press_on_group(place, if is_level { :level } else { :column }, "C{2 + 4 * last}\t{count}\r")
+    :copy_face(place, to) => @press_on_group(place, :face, "C{to?.name.first_bytes(1) else "a"}")
     :undo => @press("u")
     :redo => @press("U")
   }
@@ -689,10 +709,10 @@ fn kept_if_allowed(plan: Plan, take draft: Plan) -> Plan {
   if is_allowed(draft) { draft } else { plan }
 }
 
-fn with_tap(plan: Plan, place: Place) -> Plan {
+fn with_tap(plan: Plan, spot: Spot) -> Plan {
   var channel = 1
   while plan.taps.any(tap => tap.channel == channel) { channel += 1 }
-  kept_if_allowed(plan, Plan { ..plan, taps: plan.taps + [Tap { spot: place.spot(), channel }] })
+  kept_if_allowed(plan, Plan { ..plan, taps: plan.taps + [Tap { spot, channel }] })
 }
 
 fn nearest(plan: Plan, place: Place) -> Int? {
@@ -701,6 +721,40 @@ fn nearest(plan: Plan, place: Place) -> Int? {
     .filter(tap => tap.spot.face == spot.face)
     .min_by(tap => (tap.spot.across - spot.across).pow(2) + (tap.spot.up - spot.up).pow(2))
   plan.taps.find(tap)
+}
+
+fn members(plan: Plan, place: Place, reach: Reach) -> List<Tap> {
+  anchor = plan.taps[nearest(plan, place) else return []].spot
+  plan.taps.filter(tap => match reach {
+    :level => tap.spot.up == anchor.up
+    :column => tap.spot.face == anchor.face and tap.spot.across == anchor.across
+    :face => tap.spot.face == anchor.face
+  })
+}
+
+// A row rounds a half away from its nearer end, or away from its first in the exact middle.
+fn nth_copy(from: Int, last: Int, n: Int, count: Int) -> Offset {
+  nearer_end = if 2 * n <= count { from } else { last }
+  exact = from * count + (last - from) * n
+  List.filled_by(16, i => i).min_by(x => ((x * count - exact).abs(), -(x - nearer_end).abs()))
+    else panic("the list isn't empty")
+}
+
+fn with_line_copied(plan: Plan, place: Place, is_level: Bool, last: Int, count: Int) -> Plan {
+  var draft = copy plan
+  for n in 1..=count {
+    for tap in members(plan, place, if is_level { :level } else { :column }) {
+      from = if is_level { tap.spot.up } else { tap.spot.across }
+      if count > (last - from).abs() { return plan }
+      to = nth_copy(from, last, n, count)
+      draft = with_tap(
+        draft,
+        if is_level { Spot { ..tap.spot, up: to } } else { Spot { ..tap.spot, across: to } },
+      )
+    }
+  }
+
+  draft
 }
 
 fn rib_at(place: Place, is_floor: Bool) -> Rib {
@@ -714,9 +768,9 @@ fn rib_at(place: Place, is_floor: Bool) -> Rib {
 fn edited(plan: Plan, step: Step) -> Plan {
   var draft = copy plan
   match step {
-    :place(place) => draft = with_tap(draft, place)
+    :place(place) => draft = with_tap(draft, place.spot())
     :lay_row(face, row) => for column in 0..4 {
-      draft = with_tap(draft, Place { face, column, row })
+      draft = with_tap(draft, Place { face, column, row }.spot())
     }
     :remove(place) => if nearest(plan, place) is some(at) { draft.taps.remove(at) }
     :move(from, to) => if nearest(plan, from) is some(at) { draft.taps[at].spot = to.spot() }
@@ -730,6 +784,20 @@ fn edited(plan: Plan, step: Step) -> Plan {
       if plan.ribs.find_last_where(rib => here.has(rib)) is some(at) { draft.ribs.remove(at) }
     }
     :set_clearance(clearance) => if clearance > 0 { draft.tower.clearance = clearance }
+    :remove_group(place, reach) =>
+      draft.taps.retain(tap => not members(plan, place, reach).has(tap))
+    :move_group(place, reach, to) => for edit tap in draft.taps {
+      if not members(plan, place, reach).has(tap) { continue }
+      if reach is :level { tap.spot.up = 2 + 4 * to }
+      if reach is :column { tap.spot.across = 2 + 4 * to }
+    }
+    :copy_line(place, is_level, last, count) =>
+      draft = with_line_copied(plan, place, is_level, 2 + 4 * last, count)
+    // The cube's faces are all as wide, and group.tests has those that aren't.
+    :copy_face(place, to) => for face in Face.all {
+      if face == place.face or (to is some(wanted) and wanted != face) { continue }
+      for tap in members(plan, place, :face) { draft = with_tap(draft, Spot { ..tap.spot, face }) }
+    }
     :undo | :redo => {}
   }
 
@@ -777,4 +845,14 @@ test "the keys edit, undo and redo as a plain model does" (is_busy: Bool, steps:
 test "X removes just the rib at the cursor, and m can reach any place" {
   place = Place { face: :south, column: each(0..4), row: each(0..4) }
   check_against_model(opening + [:remove_rib(place), :move(Place { ..place, face: :east }, place)])
+}
+
+test "a line is moved and copied to any place as the model says, and then undone" {
+  place = Place { face: :south, column: each(0, 3), row: 0 }
+  (is_level, last) = (each(true, false), each(0..4))
+  step: Step = each(
+    :move_group(place, if is_level { :level } else { :column }, last),
+    :copy_line(place, is_level, last, each(1..4)),
+  )
+  check_against_model(opening + [:remove(Place { ..place, face: :north }), step, :undo, :redo])
 }
