@@ -68,8 +68,21 @@ pub fn Group.name(self) -> Text {
 
 // Returns the taps that were removed, in the schedule's order.
 pub fn Group.remove_from(self, edit layout: Layout) -> List<Tap> {
+  spec before = old layout
+  claim result == @taps_in(before) and layout.differs_only_in_taps(before)
+  claim every tap: Tap {
+    layout.taps.has(tap) == (before.taps.has(tap) and not @has(tap.spot))
+  }
+
   taps = @taps_in(layout)
-  for tap in taps { layout.remove(tap.channel) }
+  for at, tap in taps {
+    invariant every other: Tap {
+      layout.taps.has(other) == (before.taps.has(other) and not taps[..at].has(other))
+    }
+
+    layout.remove(tap.channel)
+  }
+
   taps
 }
 
@@ -81,11 +94,57 @@ fn Line.spot_for(self, spot: Spot) -> Spot {
   }
 }
 
+// What a tap becomes when this line is moved. One that isn't on the line stays as it is.
+spec fn Line.moved(self, tap: Tap, offset: Offset) -> Tap {
+  if not Group.line(self).has(tap.spot) { return tap }
+  match self {
+    :level(_) => Tap { ..tap, spot: Spot { ..tap.spot, up: offset } }
+    :column(_, _) => Tap { ..tap, spot: Spot { ..tap.spot, across: offset } }
+  }
+}
+
+spec fn Line.can_move(self, tap: Tap, offset: Offset, layout: Layout) -> Bool {
+  spot = @moved(tap, offset).spot
+  layout.tower.has_room_at(spot)
+    and every rib in layout.ribs { not rib.blocks(spot, layout.tower.clearance) }
+    and every other in layout.taps { other == tap or other.spot != spot }
+}
+
 // Moves all of the line's taps or none of them, and returns how many there are.
 pub fn Line.move_to(self, offset: Offset, edit layout: Layout) -> Int {
+  spec before = old layout
+  spec members = Group.line(self).taps_in(before)
+  claim if fails { layout == before }
+  claim layout.differs_only_in_taps(before)
+
+  // Only an edge, a rib or a tap that isn't moving can be in the way.
+  claim succeeds == every tap in members { @can_move(tap, offset, before) }
+
+  // Every tap is still there on its own channel, and no other is.
+  claim if succeeds {
+    result == members.size and every tap in before.taps { layout.taps.has(@moved(tap, offset)) }
+  }
+
+  claim if succeeds {
+    every tap in layout.taps {
+      any was in before.taps { tap == @moved(was, offset) }
+    }
+  }
+
   var draft = copy layout
   taps = Group.line(self).remove_from(edit draft)
-  for tap in taps {
+  for at, tap in taps {
+    invariant every other in before.taps {
+      if not Group.line(self).has(other.spot) { draft.taps.has(other) }
+    }
+
+    invariant every i in 0..at { draft.taps.has(@moved(taps[i], offset)) }
+    invariant every i in 0..at { @can_move(taps[i], offset, before) }
+    invariant every other in draft.taps {
+      (before.taps.has(other) and not Group.line(self).has(other.spot))
+        or any i in 0..at { other == @moved(taps[i], offset) }
+    }
+
     moved = Tap { ..tap, spot: @at(offset).spot_for(tap.spot) }
     draft.add(moved) catch reason { fail Refusal.for_tap(tap.channel, reason) }
   }
