@@ -34,6 +34,13 @@ pub type Group = line(Line) | face(Face)
 // Returns where a line's copies go, nearest first. They're spaced as the holes of a row that begins
 // at the original.
 pub fn Line.copies(self, last: Offset, count: Size) -> List<Group> {
+  claim result.size == count
+  claim every i, target in result {
+    target is :line(line)
+      and line == @at(line.offset())
+      and 2 * ((line.offset() - @offset()) * count - (last - @offset()) * (i + 1)).abs() <= count
+  }
+
   List.filled_by(count, i => Group.line(@at(row.between(@offset(), last, i + 1, count))))
 }
 
@@ -155,6 +162,23 @@ pub fn Line.move_to(self, offset: Offset, edit layout: Layout) -> Int {
 
 // Returns the spot in this group that a hole is copied to.
 fn Group.spot_for(self, spot: Spot, layout: Layout) -> Spot {
+  claim @has(result)
+  claim if self is :line(:level(_)) {
+    result.face == spot.face and result.across == spot.across
+  } else {
+    result.up == spot.up
+  }
+
+  claim if self is :face(face) {
+    is_refitted(
+      result.across,
+      spot.across,
+      layout.tower.face_width(spot.face),
+      layout.tower.face_width(face),
+      layout.limits.corner_zone,
+    )
+  }
+
   match self {
     :line(line) => line.spot_for(spot)
     :face(face) => {
@@ -164,10 +188,32 @@ fn Group.spot_for(self, spot: Spot, layout: Layout) -> Spot {
   }
 }
 
+// Whether `at` is the millimeter nearest to top / bottom, on a face this wide. A half goes toward
+// the nearer edge, or left from the exact middle.
+spec fn is_rounded(at: Int, top: Int, bottom: Int, width: Int) -> Bool {
+  error = 2 * (at * bottom - top)
+  if 2 * top <= width * bottom { -bottom <= error < bottom } else { -bottom < error <= bottom }
+}
+
+// Whether `at` is where a tap belongs on a face that's `to` wide, if it was on one that's `from`.
+spec fn is_refitted(at: Int, across: Int, from: Int, to: Int, zone: Int) -> Bool {
+  if from <= 2 * zone or to <= 2 * zone { return is_rounded(at, across * to, from, to) }
+  if across <= zone { return at == across }
+  if from - across <= zone { return to - at == from - across }
+
+  stretch = from - 2 * zone
+  is_rounded(at, zone * stretch + (across - zone) * (to - 2 * zone), stretch, to)
+}
+
 // Takes a distance across a face of one width to a face of another. The corner zones keep their
 // size and the stretch between them is scaled, or the whole face is if either has no stretch.
 fn refit(across: Offset, from: Length, to: Length, corner_zone: Offset) -> Offset {
   require across <= from
+  claim is_refitted(result, across, from, to, corner_zone)
+
+  // A tap never goes over to the other half of the face, and between equal faces it doesn't move.
+  claim if 2 * across <= from { 2 * result <= to } else { to <= 2 * result <= 2 * to }
+  claim if from == to { result == across }
 
   // Measuring from the nearer edge, and rounding a half down, sends a half toward that edge.
   gap = min(across, from - across)
@@ -185,16 +231,74 @@ fn round_half_down(dividend: Int, divisor: Int) -> Int {
   (2 * dividend + divisor - 1) / (2 * divisor)
 }
 
+// Returns a copy's holes, in the order that they're tried.
+fn holes_for(originals: [Tap], targets: [Group], layout: Layout) -> List<Spot> {
+  claim result.size == originals.size * targets.size
+  claim every target in targets {
+    every tap in originals { result.has(target.spot_for(tap.spot, layout)) }
+  }
+
+  claim every spot in result {
+    any target in targets {
+      any tap in originals { spot == target.spot_for(tap.spot, layout) }
+    }
+  }
+
+  var spots = List<Spot>()
+  for at, target in targets {
+    invariant spots.size == originals.size * at
+    invariant every i in 0..at {
+      every tap in originals { spots.has(targets[i].spot_for(tap.spot, layout)) }
+    }
+
+    spots.append(originals.map(tap => target.spot_for(tap.spot, layout)))
+  }
+
+  spots
+}
+
 // What came of a copy. The holes that were left out are in the order that they were tried.
 pub data Copied { tried: Int, left_out: List<Spot> }
 
 // Copies the group's taps to each of the targets in turn.
 pub fn Group.copy_to(self, targets: [Group], edit layout: Layout) -> Copied {
+  spec before = old layout
+  spec members = @taps_in(before)
+  claim succeeds == (members.size * targets.size <= 2000)
+  claim if fails { layout == before }
+
+  // A copy only adds taps, and each of its holes is either placed or counted as left out.
+  claim layout.differs_only_in_taps(before) and every tap in before.taps { layout.taps.has(tap) }
+  claim if succeeds {
+    result.tried == members.size * targets.size
+      and layout.taps.size + result.left_out.size == before.taps.size + result.tried
+  }
+
+  // No hole is shifted to make it fit, and none that fits is left out.
+  claim every tap in layout.taps {
+    before.taps.has(tap) or any target in targets {
+      any original in members { tap.spot == target.spot_for(original.spot, before) }
+    }
+  }
+
+  claim if succeeds {
+    every target in targets {
+      every original in members {
+        spot = target.spot_for(original.spot, before)
+        if before.obstacle_at(spot) is none {
+          any tap in layout.taps { tap.spot == spot }
+        } else {
+          result.left_out.has(spot)
+        }
+      }
+    }
+  }
+
   originals = @taps_in(layout)
   tried = originals.size * targets.size
   if tried > max_holes { fail Refusal.too_many_holes(tried, max_holes) }
 
-  spots = targets.flat_map(target => originals.map(tap => target.spot_for(tap.spot, layout)))
+  spots = holes_for(originals, targets, layout)
   Copied { tried, left_out: layout.place_all(spots) }
 }
 

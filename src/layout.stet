@@ -267,12 +267,50 @@ pub fn Layout.place(edit self, spot: Spot) -> Channel {
   channel
 }
 
+// The spots that can't be drilled, or that have had their turn already.
+spec fn Layout.unusable(self, spots: [Spot]) -> [Spot] {
+  last = spots.last() else return []
+  earlier = spots[..spots.size - 1]
+  @unusable(earlier) + if @obstacle_at(last) is not none or earlier.has(last) { [last] } else { [] }
+}
+
 // Places a tap at each spot in turn, and returns the spots that were left out. It's `place` in a
 // loop, but doesn't search all the channels again for each tap.
 pub fn Layout.place_all(edit self, spots: [Spot]) -> List<Spot> {
+  spec before = old self
+  claim succeeds and result == before.unusable(spots)
+  claim succeeds and @taps.size + result.size == before.taps.size + spots.size
+  claim @differs_only_in_taps(before) and every tap in before.taps { @taps.has(tap) }
+
+  // No hole is shifted to make it fit, and none that fits is left out.
+  claim every tap in @taps { before.taps.has(tap) or spots.has(tap.spot) }
+  claim succeeds and every spot in spots {
+    if before.obstacle_at(spot) is none {
+      any tap in @taps { tap.spot == spot }
+    } else {
+      result.has(spot)
+    }
+  }
+
+  // No channel below a new tap's is left free.
+  claim every tap in @taps {
+    before.taps.has(tap) or every lower in 1..tap.channel {
+      any other in @taps { other.channel == lower }
+    }
+  }
+
   used = Set.of(@taps.map(tap => tap.channel))
   var channel: Channel = 1, left_out = List<Spot>()
-  for spot in spots {
+  for at, spot in spots {
+    invariant left_out == before.unusable(spots[..at])
+    invariant every tap in @taps {
+      before.taps.has(tap) or (spots[..at].has(tap.spot) and tap.channel < channel)
+    }
+
+    invariant every lower in 1..channel {
+      any tap in @taps { tap.channel == lower }
+    }
+
     if @obstacle_at(spot) is not none {
       left_out.push(spot)
       continue

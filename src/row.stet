@@ -22,6 +22,11 @@ pub fn Row.spots(self) -> List<Spot> {
 
 // Rounds from the nearer end, so that a row that's centered on its face is symmetric.
 pub fn between(from: Offset, to: Offset, step: Int, steps: Int) -> Offset {
+  require 0 <= step <= steps, steps > 0
+
+  // It's within half a millimeter of an even spacing.
+  claim 2 * ((result - from) * steps - (to - from) * step).abs() <= steps
+
   (near, far, part) = if 2 * step <= steps { (from, to, step) } else { (to, from, steps - step) }
   near + (far - near).sign() * ((2 * (far - near).abs() * part + steps) / (2 * steps))
 }
