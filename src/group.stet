@@ -146,7 +146,6 @@ pub fn Line.move_to(self, offset: Offset, edit layout: Layout) -> Int {
     }
 
     invariant every i in 0..at { draft.taps.has(@moved(taps[i], offset)) }
-    invariant every i in 0..at { @can_move(taps[i], offset, before) }
     invariant every other in draft.taps {
       (before.taps.has(other) and not Group.line(self).has(other.spot))
         or any i in 0..at { other == @moved(taps[i], offset) }
@@ -245,12 +244,7 @@ fn holes_for(originals: [Tap], targets: [Group], layout: Layout) -> List<Spot> {
   }
 
   var spots = List<Spot>()
-  for at, target in targets {
-    invariant spots.size == originals.size * at
-    invariant every i in 0..at {
-      every tap in originals { spots.has(targets[i].spot_for(tap.spot, layout)) }
-    }
-
+  for target in targets {
     spots.append(originals.map(tap => target.spot_for(tap.spot, layout)))
   }
 
