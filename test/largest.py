@@ -1,6 +1,10 @@
 #!/usr/bin/env python3
-"""Opens the largest tower with 1,000 taps in the built program, edits it and checks the export."""
+"""Opens the largest tower with 1,000 taps in the built program, edits it and checks the export.
+
+Then it does the same with the largest copy.
+"""
 import collections
+import contextlib
 import csv
 import fcntl
 import json
@@ -18,14 +22,17 @@ FACES = ["south", "east", "north", "west"]
 TAPS_PER_FACE = 250
 
 
-def write_layout():
+def scattered_spots():
     rng = random.Random(1)
     places = range(10, SIDE - 10)
-    spots = [
+    return [
         {"face": face, "across": across, "up": rng.choice(places)}
         for face in FACES
         for across in rng.sample(places, TAPS_PER_FACE)
     ]
+
+
+def write_layout(spots):
     layout = {
         "tower": {"width": SIDE, "depth": SIDE, "height": SIDE, "wall": 3, "clearance": 2},
         "limits": {"max_area": 200_000, "max_corner_area": 90_000, "corner_zone": 1000, "min_spacing": 50},
@@ -46,13 +53,23 @@ def press(terminal, keys, expected):
     print(f"{expected.decode()}: {time.monotonic() - started:.2f} s")
 
 
-def run_editor():
+@contextlib.contextmanager
+def editor_terminal():
     terminal, its_end = pty.openpty()
     fcntl.ioctl(terminal, termios.TIOCSWINSZ, struct.pack("HHHH", 60, 200, 0, 0))
     command = [os.environ["PROGRAM"], "tower.json", "taps.csv"]
     environment = {**os.environ, "TERM": "xterm-256color"}
     editor = subprocess.Popen(command, stdin=its_end, stdout=its_end, env=environment)
     try:
+        yield terminal
+        os.write(terminal, b"q")
+        assert editor.wait(60) == 0
+    finally:
+        editor.kill()
+
+
+def place_a_tap():
+    with editor_terminal() as terminal:
         press(terminal, b"", b"1,000 taps")
         press(terminal, b"t", b"Placed")
         press(terminal, b"e", b"Exported")
@@ -60,16 +77,23 @@ def run_editor():
             file.write("Drilled 5 Jan, tap 2 leaks\n")
         press(terminal, b"e", b"1,002")
         press(terminal, b"y", b"Exported")
-        os.write(terminal, b"q")
-        assert editor.wait(60) == 0
-    finally:
-        editor.kill()
 
 
-def check_export():
+def copy_a_level():
+    with editor_terminal() as terminal:
+        press(terminal, b"", b"20 taps")
+        press(terminal, b"wC9920\t100", b"Copies")
+        press(terminal, b"\r", b"Copied")
+        press(terminal, b"wm", b"Above")
+        press(terminal, b"25\r", b"Moved")
+        press(terminal, b"w", b"next")
+        press(terminal, b"x", b"Removed")
+        press(terminal, b"ue", b"Exported")
+
+
+def check_export(count):
     with open("taps.csv") as file:
         lines = list(csv.DictReader(file))
-    count = len(FACES) * TAPS_PER_FACE + 1
     assert len(lines) == len({(line["scanner"], line["port"]) for line in lines}) == count
 
     areas = collections.Counter()
@@ -78,6 +102,11 @@ def check_export():
     assert areas == {face: SIDE * SIDE for face in FACES}, areas
 
 
-write_layout()
-run_editor()
-check_export()
+write_layout(scattered_spots())
+place_a_tap()
+check_export(len(FACES) * TAPS_PER_FACE + 1)
+
+os.remove("taps.csv")
+write_layout([{"face": face, "across": 10 + 2495 * i, "up": 20} for face in FACES for i in range(5)])
+copy_a_level()
+check_export(2020)
