@@ -58,7 +58,7 @@ None.
   Within a copy, holes are tried in their originals' order in the schedule.
 - A copy that would try more than 2,000 holes is refused as a typing mistake, however many of them
   would be left out. That goes for a face too, and `C` then still waits for a face's letter.
-- Copying 1,000 taps is about as quick as any other edit on the result.
+- Copying 1,000 taps must be about as quick as any other edit on the result.
 - Undo goes back as far as the start of this run.
 - A layout file that's damaged or breaks a rule isn't opened or changed, and the exit code is 1.
 - A file that leaves out any of the ten settings is damaged, and the message names one that's

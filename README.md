@@ -50,11 +50,36 @@ dotted, and a tap that's too close to another is a yellow `!`.
 | `t` or Space | Places a tap |
 | `r`, `R` | Starts a row across the face, or up it. The cursor is its other end, `[` and `]` set the count, and Enter places it |
 | `m`, `x`, `c` | Moves, removes or changes the channel of the nearest tap on this face, which is drawn as `◉` |
+| `w` | Selects the nearest tap's level, then its column, then its face. `x`, `m` and `C` then remove, move or copy that group |
 | `N` | Renumbers all channels, face by face from the top down |
 | `v`, `f`, `X` | Adds an upright or a floor rib, or removes the rib at the cursor |
 | `s` | Sets the tower's size, the limits and the ports on a scanner |
 | `u`, `U` | Undoes or redoes |
 | `e`, `?`, `q` | Exports, shows the keys, or saves and quits |
+
+## Levels, columns and faces
+`w` selects the nearest tap's level, which is every tap at its height on all four faces. Another `w`
+selects its column on this face, and a third the whole face. The group's taps are drawn as `◆`, or
+as `‼` if they're too close to another.
+
+| Key | For a level or a column | For a face |
+|-|-|-|
+| `x` or Delete | Removes it | Removes its taps |
+| `m` | Asks for its new height or distance across. All of its taps move and keep their channels, or none moves | A face can't be moved |
+| `C` | Asks where the last copy goes, and how many copies. They're spaced as a row's holes would be, with the original as the first | Asks for another face, `s`, `e`, `n` or `w`, or `a` for all three |
+| Escape | Ends the selection | Ends the selection |
+
+A copied hole that can't be drilled, or already has a tap, is left out and never shifted. The
+message counts those and names the first. One `u` undoes a whole copy, move or removal.
+
+A copy to another face keeps its heights, and left stays left as seen from outside. A tap in a
+corner zone keeps its distance from that edge, and any other keeps its proportion of the stretch
+between the zones. If either face has no such stretch, each keeps its proportion of the whole width.
+
+With a new file, this makes twelve levels of 20 taps:
+1. `r` Enter places a row on the south face.
+2. `w` `w` `w` `C` `a` copies that face to the other three.
+3. `w` `C` `384` Tab `11` Enter copies the level every 34 mm, up to 384.
 
 ## Ribs
 A rib has no depth, and an upright blocks only the face that it's entered on. So enter a corner
@@ -115,6 +140,22 @@ Which edit a key makes, that the editor keeps it and records it for undo, the re
 where a row's spots fall are only tested. The editing keys are compared with a plain model, on
 generated sequences.
 
+**Groups**
+- Removing a group removes just its taps.
+- A level or a column moves whole or not at all, and is refused just when an edge, a rib or another
+  tap is in the way of one of its taps. They keep their channels, and nothing else changes.
+- A copy only adds taps, and is refused just when it would try more than 2,000 holes. Each of its
+  holes that can be drilled gets a tap, and no other spot does. The taps that are added and the
+  holes that are left out add up to those that were tried. No channel below a new tap's is left
+  free.
+- A copy to another face puts each hole exactly where the rules above say, with a half rounded
+  toward the nearer edge, or left from the exact middle. The copies of a level or a column are
+  within half a millimeter of an even spacing.
+
+It's only tested which group `w` selects, which faces or places `C` copies to for what's typed,
+which way a half goes in the spacing, the order in which holes are tried and get their channels,
+which tap a refusal names, what the messages say, and that a group's edit is one step of undo.
+
 **The schedule**
 - It has one line for each tap, in order, with that tap's position in both forms, its channel,
   scanner and port, its patch's area and limit, and its flags.
@@ -150,12 +191,14 @@ The proofs are about calls that return. Overflow, indexes and the ranges of numb
 run time where they aren't proved.
 
 Each edit works out every patch again. With 1,000 taps, that takes about 0.2 s on a 1 m cube and 2 s
-on a 10 m one. With 4,000 taps on the 10 m cube, it takes 17 s.
+on a 10 m one. With 4,000 taps on the 10 m cube, it takes 17 s. Very long levels cost more: 1,000
+taps at one height on that cube take 15 s. A copy takes about as long as any other edit on its
+result.
 
 ## The code
 | In src/ | What it has |
 |-|-|
-| tower, rib, layout, row | The model, and the edits that are allowed |
+| tower, rib, layout, row, group | The model, and the edits that are allowed |
 | cells, spacing, survey | Patches and flags |
 | storage, schedule, plain_file | The two files |
 | app, form | The editor's state |

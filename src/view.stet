@@ -35,7 +35,7 @@ const help = """
   q                  save and quit
 
   w                  select the tap's level, then its column, then its face
-  then x, m, C       remove, move or copy that group
+  then x, m, C       remove, move or copy that group (Escape cancels)
 
   ●  a tap                        ◉  the tap that the keys act on
   !  too close to another tap     ·  a patch that's too large (red)

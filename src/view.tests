@@ -471,6 +471,12 @@ test "C copies a level up the tower, and one u undoes all of it" {
   expect desk.layout() == copied
 }
 
+test "the README's twelve levels take three steps" {
+  desk = after("r\rwwwCawC384\t11\r")
+  expect desk.screen.contains("Copied 220 taps.")
+  expect desk.layout().taps.count(tap => tap.spot.up % 34 == 10) == 240
+}
+
 test "a copy counts the holes that it leaves out, and one that adds none leaves nothing to undo" {
   var desk = ring()
   desk.press("wC280\t2\r")
