@@ -144,10 +144,10 @@ generated sequences.
 - Removing a group removes just its taps.
 - A level or a column moves whole or not at all, and is refused just when an edge, a rib or another
   tap is in the way of one of its taps. They keep their channels, and nothing else changes.
-- A copy only adds taps, and is refused just when it would try more than 2,000 holes. Each of its
-  holes that can be drilled gets a tap, and no other spot does. The taps that are added and the
-  holes that are left out add up to those that were tried. No channel below a new tap's is left
-  free.
+- A copy only adds taps. Once its form has been read, it's refused just when it would try more than
+  2,000 holes. Each of its holes that can be drilled gets a tap, and no other spot does. The taps
+  that are added and the holes that are left out add up to those that were tried. No channel below a
+  new tap's is left free.
 - A copy to another face puts each hole exactly where the rules above say, with a half rounded
   toward the nearer edge, or left from the exact middle. The copies of a level or a column are
   within half a millimeter of an even spacing.
