@@ -1,7 +1,9 @@
 # Notes
 
 ## Open questions about the spec
-None.
+- The ticket for `c` on a group doesn't say what happens if a tap outside the group has one of the
+  run's channels. The whole run is refused, since sharing, swapping or skipping that channel would
+  break rule 3 or 13. Should there be a way to push the other taps along?
 
 ## Rules that must always hold
 1. Every wall cell of a tapped face belongs to the nearest tap on that same face, so no patch wraps
@@ -19,7 +21,10 @@ None.
 10. A group moves whole or not at all. Its taps keep their channels, and nothing else changes.
 11. A copy only adds taps. Each of its holes is placed exactly where the rules say, or counted as
     left out.
-12. One `u` undoes a whole copy, move or removal. One that changes nothing leaves nothing to undo.
+12. One `u` undoes a whole copy, move, removal or change of channels. One that changes nothing
+    leaves nothing to undo.
+13. `c` gives a group's taps channels in the schedule's order with no gaps, or changes none. No other
+    tap's channel changes, no tap moves, comes or goes, and every patch keeps its area.
 
 ## Other rules
 - The tower is a plain box for now, with no setbacks, tapers or roof taps.
@@ -43,9 +48,12 @@ None.
   room.
 - A new tap takes the lowest free channel, and keeps it until `c` or `N` changes it. There are as
   many scanners as the channels need.
-- While a group is selected, only `w`, `x`, Delete, `m`, `C` and Escape act. Finishing an edit ends
-  the selection, even if it changed nothing, and so does Escape at any point. A refusal doesn't.
-- Selecting, moving, copying or removing a group leaves the cursor where it is.
+- While a group is selected, only `w`, `x`, Delete, `m`, `C`, `c` and Escape act. Finishing an edit
+  ends the selection, even if it changed nothing, and so does Escape at any point. A refusal doesn't.
+- Selecting, moving, copying, connecting or removing a group leaves the cursor where it is.
+- A group's run of channels may include those that the group has now. If other taps have some of it,
+  the refusal names the lowest.
+- The highest channel is 9,223,372,036,854,775,807. A run that would go past it is refused.
 - A group's move that's refused names the first tap in the schedule's order that can't go there, and
   why. A place that's off the face counts as too near its edge.
 - After a group's form is refused, typing replaces the number, and Backspace corrects it. In the
