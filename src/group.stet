@@ -1,5 +1,5 @@
 // Taps that are edited together: a level, a column or a whole face.
-import ./layout { Layout, Refusal, Tap }
+import ./layout { Channel, Layout, Refusal, Tap }
 import ./row
 import ./tower { Face, Length, Offset, Spot }
 
@@ -154,6 +154,20 @@ pub fn Line.move_to(self, offset: Offset, edit layout: Layout) -> Int {
     moved = Tap { ..tap, spot: @at(offset).spot_for(tap.spot) }
     draft.add(moved) catch reason { fail Refusal.for_tap(tap.channel, reason) }
   }
+
+  layout = draft
+  taps.size
+}
+
+// Gives the group's taps the channels from `first` on, in the schedule's order, or else changes
+// none of them. Returns how many there are.
+pub fn Group.connect(self, first: Channel, edit layout: Layout) -> Int {
+  // Taking them all out first frees their own channels for the run.
+  var draft = copy layout
+  taps = @remove_from(edit draft)
+  if taps.size - 1 > Int.max_value() - first { fail Refusal.past_last_channel }
+
+  for at, tap in taps { draft.add(Tap { ..tap, channel: first + at }) }
 
   layout = draft
   taps.size

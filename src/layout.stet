@@ -104,6 +104,7 @@ pub type Refusal =
   | rib_outside(Rib)
   | spot_taken(Channel)
   | channel_taken(Channel)
+  | past_last_channel
   | for_tap(Channel, Refusal)
   | too_many_holes(tried: Int, most: Int)
 
@@ -114,6 +115,7 @@ pub fn Refusal.message(self) -> Text {
     :rib_outside(rib) => "{rib.name()} would be outside the tower"
     :spot_taken(channel) => "tap {channel} is already there"
     :channel_taken(channel) => "channel {channel} is in use"
+    :past_last_channel => "the last tap's channel would be too large"
     :for_tap(channel, reason) => "for tap {channel}, {reason.message()}"
     :too_many_holes(tried, most) =>
       "it would try {tried.with_commas()} holes, and the most is {most.with_commas()}"
