@@ -1,7 +1,7 @@
 // The state of the editor, and what the technician can do to it. There are no ports here.
 import ./form { Form, Invalid }
 import ./group { Group }
-import ./layout { Layout, Refusal, Tap }
+import ./layout { Channel, Layout, Refusal, Scanners, Tap }
 import ./rib { Course, Rib }
 import ./row { Row }
 import ./schedule { Consent, Unfamiliar }
@@ -283,7 +283,7 @@ pub fn App.place_row(edit self) {
 pub fn App.selected_group(self) -> Group? {
   match @mode {
     :selecting(chosen) => chosen
-    :filling(open) => open.line().map(line => Group.line(line))
+    :filling(open) => open.group()
     :copying_face(face) => Group.face(face)
     else => none
   }
@@ -334,6 +334,22 @@ pub fn App.copy_face_to(edit self, faces: [Face]) {
   }
 
   @mode = :browsing
+}
+
+pub fn App.begin_group_channels(edit self) {
+  chosen = @selected_group() else return
+  first =
+    chosen.taps_in(@survey.layout).first() else panic("a group is selected by one of its taps")
+  @mode = :filling(form.connect_group(chosen, first.channel))
+}
+
+fn connected_message(count: Int, first: Channel, scanners: Scanners) -> Text {
+  from = scanners.port_name(first)
+  if count == 1 { return "Connected 1 tap to channel {first} (port {from})." }
+
+  last: Channel = first + (count - 1)
+  to = scanners.port_name(last)
+  "Connected {count.with_commas()} taps to channels {first} to {last} (ports {from} to {to})."
 }
 
 // A new rib starts at the cursor, and as thick as the last one.
@@ -411,6 +427,13 @@ fn App.carry_out(edit self, filled: Form) {
     :copy_line(line) => {
       targets = filled.copies(line, tower)
       @apply((edit draft) => Group.line(line).copy_to(targets, edit draft).message())
+    }
+    :connect_group(chosen) => {
+      first = filled.first_channel()
+      @apply((edit draft) => {
+        count = chosen.connect(first, edit draft)
+        connected_message(count, first, draft.scanners)
+      })
     }
     :go_to => @cursor = Spot {
       face: @cursor.face,

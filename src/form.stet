@@ -16,6 +16,7 @@ pub table Entry   | label: Str                | unit: Str {
   min_spacing     | "Tap spacing inside"      | "mm"
   ports           | "Ports on a scanner"      | ""
   channel         | "Channel"                 | ""
+  first_channel   | "First channel"           | ""
   across          | "From the left edge"      | "mm"
   up              | "Above the base"          | "mm"
   center          | "Center"                  | "mm"
@@ -23,7 +24,14 @@ pub table Entry   | label: Str                | unit: Str {
   copies          | "Copies"                  | ""
 }
 
-pub type Purpose = setup | go_to | rib(Course) | channel(Tap) | move_line(Line) | copy_line(Line)
+pub type Purpose =
+  | setup
+  | go_to
+  | rib(Course)
+  | channel(Tap)
+  | move_line(Line)
+  | copy_line(Line)
+  | connect_group(Group)
 
 // A field keeps all that's typed, and not just the digits, or 12.5 would be read as 125.
 pub data Field { entry: Entry, typed: Text }
@@ -111,14 +119,26 @@ pub fn copy_line(line: Line) -> Form {
   }
 }
 
-// The level or the column that the form is about.
-pub fn Form.line(self) -> Line? {
-  if @purpose is :move_line(line) | :copy_line(line) { line } else { none }
+pub fn connect_group(chosen: Group, first: Channel) -> Form {
+  Form {
+    purpose: :connect_group(chosen),
+    title: "Connect the whole group to a run of channels",
+    fields: fields([(:first_channel, first)]),
+  }
+}
+
+// The group that the form is about.
+pub fn Form.group(self) -> Group? {
+  match @purpose {
+    :move_line(line) | :copy_line(line) => Group.line(line)
+    :connect_group(chosen) => chosen
+    else => none
+  }
 }
 
 // A group is often tried in several places, so what's typed next replaces its refused number.
 pub fn Form.refused(self, problem: Str) -> Form {
-  Form { ..self, problem, is_typing: @is_typing and @line() is none }
+  Form { ..self, problem, is_typing: @is_typing and @group() is none }
 }
 
 pub fn Form.move_focus(edit self, steps: Int) {
@@ -185,6 +205,8 @@ pub fn Form.applied_to(self, take plan: Plan) -> Plan {
 }
 
 pub fn Form.channel(self) -> Channel { @number(:channel, 1) }
+
+pub fn Form.first_channel(self) -> Channel { @number(:first_channel, 1) }
 
 pub fn Form.rib(self, course: Course, tower: Tower) -> Rib {
   Rib { course, center: @number(:center, 0, course.span(tower)), thickness: @length(:thickness) }

@@ -18,6 +18,12 @@ pub fn Scanners.socket_of(self, channel: Channel) -> (Int, Int) {
   ((channel - 1) / @ports + 1, (channel - 1) % @ports + 1)
 }
 
+// Returns a channel's scanner and port as the screen shows them, such as 2:36.
+pub fn Scanners.port_name(self, channel: Channel) -> Text {
+  (scanner, socket) = @socket_of(channel)
+  "{scanner}:{socket}"
+}
+
 pub data Tap { spot: Spot, channel: Channel }
 
 pub type Area = Int where it >= 1  // in square millimeters

@@ -36,6 +36,7 @@ const help = """
 
   w                  select the tap's level, then its column, then its face
   then x, m, C       remove, move or copy that group (Escape cancels)
+  or c               give its taps a run of channels, in schedule order
 
   ●  a tap                        ◉  the tap that the keys act on
   !  too close to another tap     ·  a patch that's too large (red)
@@ -124,13 +125,14 @@ fn moving_keys(edit state: App) {
 }
 
 fn group_keys(edit state: App) {
-  if ui.is_pressed(:char('w'), help: "next group") { state.select_next_group() }
+  if ui.is_pressed(:char('w'), help: "next") { state.select_next_group() }
   if ui.is_pressed(:char('x'), help: "remove") or ui.is_pressed(:delete, help: "remove") {
     state.remove_group()
   }
 
   if ui.is_pressed(:char('m'), help: "move") { state.begin_group_move() }
   if ui.is_pressed(:char('C'), help: "copy") { state.begin_group_copy() }
+  if ui.is_pressed(:char('c'), help: "channels") { state.begin_group_channels() }
   if ui.is_pressed(:escape, help: "cancel") { state.mode = :browsing }
 }
 
@@ -183,13 +185,11 @@ fn cursor_line(state: App) -> Text {
 fn tap_line(state: App) -> List<Run> {
   tap = state.selected() else return [Run { text: "This face has no taps." }]
   patch = state.survey.patch_of(tap)
-  (scanner, socket) = state.survey.layout.scanners.socket_of(tap.channel)
+  socket = state.survey.layout.scanners.port_name(tap.channel)
   verdict = if patch.is_too_large() { "over" } else { "within" }
   limit = if patch.is_near_corner { "corner limit" } else { "limit" }
   [
-    Run {
-      text: "Tap {tap.channel} (port {scanner}:{socket}) at {tap.spot.across}, {tap.spot.up} · ",
-    },
+    Run { text: "Tap {tap.channel} (port {socket}) at {tap.spot.across}, {tap.spot.up} · " },
     Run {
       text: "{patch.area} mm², {verdict} the {limit} of {patch.max_area}",
       style: if patch.is_too_large() { alarm } else { Style {} },

@@ -533,11 +533,116 @@ test "a copy can go on every millimeter, and try 2,000 holes" {
     == List.filled_by(last - 19, i => ring_at(20 + i)).flat_map(level => level)
 }
 
+// Returns what the open form's first field has.
+fn Desk.typed(self) -> Text? {
+  if @state.mode is :filling(open) { open.fields[0].typed } else { none }
+}
+
+fn Desk.schedule_lines(self) -> List<Text> {
+  schedule.to_csv(@state.survey).lines()[1..].map(line => "{line}")
+}
+
+test "c gives a level its channels, frees its old ones, and is one step of undo" {
+  var desk = ring()
+  desk.press("wc")
+  expect desk.screen.contains("First channel") and desk.typed() == "1"
+  expect desk.screen.contains("Level 20: 20 taps")
+  desk.press("65\r")
+  expect desk.screen.contains("Connected 20 taps to channels 65 to 84 (ports 2:1 to 2:20).")
+  expect desk.screen.contains("Tap 65 (port 2:1) at 9, 20")
+  expect desk.state.mode is :browsing and desk.state.cursor == ring().state.cursor
+  expect desk.spots(65, 84) == ring_at(20) and desk.layout().taps.size == 20
+
+  connected = desk.layout()
+  desk.press("g57\t100\rt")
+  expect desk.spots(1, 1) == [at(:south, 57, 100)]
+  desk.press("uu")
+  expect desk.layout() == ring().layout()
+  desk.press("U")
+  expect desk.layout() == connected
+}
+
+test "a face's channels can run on to the next scanner" {
+  var desk = ring()
+  desk.press("wwwc62\r")
+  expect desk.screen.contains("Connected 5 taps to channels 62 to 66 (ports 1:62 to 2:2).")
+  expect desk.spots(62, 66) + desk.spots(6, 20) == ring_at(20)
+  expect desk.schedule_lines()[3] == "65,2,1,south,81,20,81,0,20,10968,1200,false,true,"
+}
+
+test "a group of one tap gets one channel" {
+  var desk = ring()
+  desk.press("wwc100\r")
+  expect desk.screen.contains("Connected 1 tap to channel 100 (port 2:36).")
+  expect desk.spots(100, 100) + desk.spots(2, 20) == ring_at(20)
+}
+
+test "a column or a face gets its channels from the top down, whichever tap the cursor is on" {
+  var desk = ring()
+  desk.press("wC120\rwwc")
+  expect desk.typed() == "21"
+  desk.press("41\r")
+  expect desk.screen.contains("Connected 2 taps to channels 41 to 42 (ports 1:41 to 1:42).")
+  expect desk.spots(41, 42) == [at(:south, 9, 120), at(:south, 9, 20)]
+  desk.press("uwwwc51\r")
+  expect desk.spots(51, 60) == ring_at(120)[..5] + ring_at(20)[..5]
+}
+
+test "taps that are too close name each other by their new channels" {
+  var desk = ring()
+  desk.press("s\x1b[A16\rwwm6\rwc101\r")
+  expect desk.screen.contains("Connected 20 taps to channels 101 to 120 (ports 7:5 to 8:8).")
+  expect desk.screen.contains(" · 2 too close") and desk.screen.contains("Tap 120 on the west face")
+  expect desk.schedule_lines().first() == "101,7,5,south,6,20,6,0,20,9140,600,true,true,120"
+  expect desk.schedule_lines().last() == "120,8,8,west,67,20,0,9,20,7312,600,true,true,101"
+}
+
+test "a first channel that's refused is typed over, and after Escape c acts on one tap" {
+  var desk = ring()
+  desk.press("wc")
+  for (number, problem) in [
+    ("0", "First channel must be a number from 1 up."),
+    ("12.5", "First channel must be a whole number, in digits only."),
+    ("9223372036854775789", "Can't do that: the last tap's channel would be too large."),
+    ("9223372036854775808", "First channel must be a number from 1 up."),
+  ] {
+    desk.press("{number}\r")
+    expect desk.problem() == problem and desk.typed() == number
+    expect desk.screen.contains(number.first_bytes(15))  // A field has room for no more.
+    expect desk.layout() == ring().layout() and desk.state.past == ring().state.past
+  }
+
+  desk.press("\x1b")
+  desk.press("c30\r")
+  expect desk.screen.contains("Tap 1 is now tap 30.")
+  expect desk.spots(30, 30) + desk.spots(2, 20) == ring_at(20)
+}
+
+test "a run that meets another tap's channel is refused, and another can be typed" {
+  var desk = ring()
+  desk.press("wwwc3\r")
+  expect desk.problem() == "Can't do that: channel 6 is in use."
+  expect desk.layout() == ring().layout() and desk.screen.contains("South face: 5 taps")
+  desk.press("21\r")
+  expect desk.spots(21, 25) + desk.spots(6, 20) == ring_at(20)
+}
+
+test "a run that changes no channel leaves nothing to undo" {
+  var desk = ring()
+  desk.press("{each("w", "ww", "www")}c\r")
+  expect desk.screen.contains("Connected") and desk.state.mode is :browsing
+  expect desk.layout() == ring().layout() and desk.state.past == ring().state.past
+}
+
 test "only the keys that are listed act on a group, and Escape ends it at any point" {
   (opening_keys, acting, listed) = each(
-    (each("w", "ww", "www"), "wxmC", "w next group  x remove  delete remove  m move  shift+c copy"),
+    (
+      each("w", "ww", "www"),
+      "wxmCc",
+      "w next  x remove  delete remove  m move  shift+c copy  c channels  escape cancel",
+    ),
     ("wwwC", "enwa", "e east  n north  w west  a all three"),
-    (each("wm", "wwm", "wC", "wwC"), "", "enter apply"),
+    (each("wm", "wwm", "wC", "wwC", "wc", "wwc", "wwwc"), "", "enter apply"),
   )
   var desk = after("t{opening_keys}")
   expect desk.screen.contains(listed) and desk.screen.contains("escape cancel")
