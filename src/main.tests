@@ -11,7 +11,7 @@ import server/scenarios {
   start_command, write_file,
 }
 import ./helpers { Sketch, at, layout_of }
-import ./layout { Plan, Scanners }
+import ./layout { Plan, Scanners, Tap }
 import ./survey { Survey }
 import ./tower { Face }
 
@@ -43,8 +43,10 @@ fn finish(editor: HostProcess, keys: Str = "q") -> Int? {
   editor.wait_for_exit(2s)
 }
 
+fn saved_plan() -> Plan? { json.try_decode<Plan>(try read_file("tower.json")) }
+
 fn saved_taps() -> Int? {
-  plan = try json.try_decode<Plan>(try read_file("tower.json"))
+  plan = try saved_plan()
   plan.taps.size
 }
 
@@ -265,6 +267,27 @@ test "e exports the schedule, and replaces it the next time" with scenarios {
       "1,1,1,south,5,10,5,0,10,4000,40000,true,false,",
       "2,1,2,south,15,10,15,0,10,36000,40000,true,false,",
     ]
+  })
+}
+
+test "a group's new channel is saved and exported, even if it's the highest" with scenarios {
+  (channel, socket, line_start) = each(
+    (100, "2:36", "100,2,36,south,9,20,"),
+    // The CSV writer marks a number that a spreadsheet would round.
+    (
+      Int.max_value(),
+      "144115188075855872:63",
+      `"'9223372036854775807","'144115188075855872","63","south","9","20",`,
+    ),
+  )
+  on_machine(() => {
+    expect finish(start(), "s114\t76\t457\rf150\rf300\rg9\t20\rr\rwwwCaq") == 0
+    ring = saved_plan() else panic("it was saved")
+    expect finish(start(), "g9\t20\rwwc{channel}\req") == 0
+    expect saved_plan()
+      == Plan { ..ring, taps: [Tap { spot: at(:south, 9, 20), channel }] + ring.taps[1..] }
+    expect (read_file("taps.csv") else "").lines()[1].starts_with(line_start)
+    press(start(), "", "Tap {channel} (port {socket}) at 9, 20")
   })
 }
 

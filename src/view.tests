@@ -1,5 +1,5 @@
 // A Session runs the view with no terminal.
-import ./helpers { Sketch, at, layout_of }
+import ./helpers { Sketch, Small, at, layout_of }
 import ./layout { Layout, Limits, Plan, Tap, usual_tower }
 import ./rib { Rib }
 import ./schedule
@@ -759,6 +759,7 @@ type Step =
   | move_group(Place, Reach, Quarter)
   | copy_line(Place, is_level: Bool, last: Quarter, count: Quarter)
   | copy_face(Place, to: Face?)
+  | connect_group(Place, Reach, first: Small)
   | undo
   | redo
 
@@ -791,6 +792,7 @@ fn Desk.take_step(edit self, step: Step) {
     :copy_line(place, is_level, last, count) =>
       @press_on_group(place, if is_level { :level } else { :column }, "C{2 + 4 * last}\t{count}\r")
     :copy_face(place, to) => @press_on_group(place, :face, "C{to?.name.first_bytes(1) else "a"}")
+    :connect_group(place, reach, first) => @press_on_group(place, reach, "c{first}\r")
     :undo => @press("u")
     :redo => @press("U")
   }
@@ -909,6 +911,11 @@ fn edited(plan: Plan, step: Step) -> Plan {
       if face == place.face or (to is some(wanted) and wanted != face) { continue }
       for tap in members(plan, place, :face) { draft = with_tap(draft, Spot { ..tap.spot, face }) }
     }
+    :connect_group(place, reach, first) => for edit tap in draft.taps {
+      if first > 0 and members(plan, place, reach).find(tap) is some(at) {
+        tap.channel = first + at
+      }
+    }
     :undo | :redo => {}
   }
 
@@ -966,4 +973,27 @@ test "a line is moved and copied to any place as the model says, and then undone
     :copy_line(place, is_level, last, each(1..4)),
   )
   check_against_model(opening + [:remove(Place { ..place, face: :north }), step, :undo, :redo])
+}
+
+test "a group is given any first channel as the model says, and then undone" {
+  place = Place { face: :south, column: 0, row: 0 }
+  step: Step = :connect_group(place, each(Reach.all), each(0..10))
+  check_against_model(opening + [:remove(Place { ..place, face: :east }), step, :undo, :redo])
+}
+
+test "new channels for any group leave every patch and flag as it was" (
+  sketch: Sketch,
+  reach: Reach,
+  first: u8,
+) {
+  var desk = Desk { state: App.new(sketch.layout()), session: ui.Session.new((80, 24)) }
+  before = desk.state.survey.patches()
+  desk.state.cursor = before.first()?.tap.spot else return
+  desk.press("{reach.keys}c{first}\r")
+  expect desk.state.survey.patches().size == before.size
+  for i, patch in desk.state.survey.patches() {
+    was = before[i]
+    expect patch.tap.spot == was.tap.spot and patch.crowded_by?.spot == was.crowded_by?.spot
+    expect patch.area == was.area and patch.max_area == was.max_area
+  }
 }
