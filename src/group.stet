@@ -1,5 +1,5 @@
 // Taps that are edited together: a level, a column or a whole face.
-import ./layout { Channel, Layout, Refusal, Tap }
+import ./layout { Channel, Layout, Refusal, Tap, have_same_spots, spots_keep_their_order }
 import ./row
 import ./tower { Face, Length, Offset, Spot }
 
@@ -162,13 +162,47 @@ pub fn Line.move_to(self, offset: Offset, edit layout: Layout) -> Int {
 // Gives the group's taps the channels from `first` on, in the schedule's order, or else changes
 // none of them. Returns how many there are.
 pub fn Group.connect(self, first: Channel, edit layout: Layout) -> Int {
+  spec before = old layout
+  spec members = @taps_in(before)
+  claim if fails { layout == before }
+  claim layout.differs_only_in_taps(before)
+
+  // Only the end of the channels, or a tap outside the group, can be in the way.
+  claim succeeds
+    == (first + members.size - 1 <= Int.max_value() and every tap in before.taps {
+      @has(tap.spot) or not (first <= tap.channel < first + members.size)
+    })
+
+  claim if succeeds {
+    result == members.size and every i, tap in members {
+      any now in layout.taps { now.spot == tap.spot and now.channel == first + i }
+    }
+  }
+
+  // No tap moves, comes or goes, and no tube outside the group has to be plugged in again.
+  claim have_same_spots(layout.taps, before.taps)
+  claim every tap in before.taps { @has(tap.spot) or layout.taps.has(tap) }
+
   // Taking them all out first frees their own channels for the run.
   var draft = copy layout
   taps = @remove_from(edit draft)
   if taps.size - 1 > Int.max_value() - first { fail Refusal.past_last_channel }
 
-  for at, tap in taps { draft.add(Tap { ..tap, channel: first + at }) }
+  for at, tap in taps {
+    invariant every other in before.taps {
+      @has(other.spot) or (draft.taps.has(other) and not (first <= other.channel < first + at))
+    }
 
+    invariant every i in 0..at { draft.taps.has(Tap { ..taps[i], channel: first + i }) }
+    invariant every other in draft.taps {
+      (before.taps.has(other) and not @has(other.spot))
+        or any i in 0..at { other.spot == taps[i].spot and other.channel == first + i }
+    }
+
+    draft.add(Tap { ..tap, channel: first + at })
+  }
+
+  proof spots_keep_their_order(draft.taps, before.taps)
   layout = draft
   taps.size
 }

@@ -55,6 +55,29 @@ pub proof fn order_is_unique(a: [Tap], b: [Tap]) {
   claim a == b
 }
 
+pub spec fn have_same_spots(a: [Tap], b: [Tap]) -> Bool {
+  a.size == b.size and every i, tap in a { tap.spot == b[i].spot }
+}
+
+// So can the same holes, whatever their channels are.
+pub proof fn spots_keep_their_order(a: [Tap], b: [Tap]) {
+  require in_reading_order(a), in_reading_order(b)
+  require every tap in a {
+    any other in b { other.spot == tap.spot }
+  }
+
+  require every tap in b {
+    any other in a { other.spot == tap.spot }
+  }
+
+  claim have_same_spots(a, b)
+
+  if a.last() is some(last) {
+    prove b.size > 0 and b[b.size - 1].spot == last.spot
+    spots_keep_their_order(a[..a.size - 1], b[..b.size - 1])
+  }
+}
+
 pub type Layout {
   pub readonly tower: Tower,
   pub readonly limits: Limits,

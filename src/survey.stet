@@ -2,7 +2,7 @@
 part proofs/survey
 
 import ./cells
-import ./layout { Layout, Tap, in_reading_order }
+import ./layout { Layout, Tap, have_same_spots, in_reading_order }
 import ./spacing
 import ./tower { Face, Offset }
 
@@ -22,6 +22,25 @@ pub spec fn cells_of(layout: Layout, tap: Tap, from: Int, to: Int) -> Int {
   neighbors = on_face(layout.taps, tap.spot.face)
   index = neighbors.find(tap) else return 0
   cells.owned(neighbors, index, from, to, layout.tower.height)
+}
+
+// A patch's area depends on where the taps are, and not on their channels.
+pub proof fn areas_ignore_channels(a: Layout, b: Layout, at: Size, from: Int, to: Int) {
+  require a.tower == b.tower, have_same_spots(a.taps, b.taps), at < a.taps.size
+  claim cells_of(a, a.taps[at], from, to) == cells_of(b, b.taps[at], from, to)
+
+  spec face = a.taps[at].spot.face
+  spec these = on_face(a.taps, face)
+  spec those = on_face(b.taps, face)
+  faces_have_same_spots(a.taps, b.taps, face)
+  prove these.find(a.taps[at]) == those.find(b.taps[at])
+  prove every index: Int {
+    every column: Int {
+      every row: Int {
+        cells.owns(these, index, column, row) == cells.owns(those, index, column, row)
+      }
+    }
+  }
 }
 
 // Whether all that a patch says about its tap is true of this layout.

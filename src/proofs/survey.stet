@@ -42,3 +42,12 @@ proof fn faces_join(layout: Layout, south: [Patch], east: [Patch], north: [Patch
   counts_once(north, :north, layout)
   counts_once(west, :west, layout)
 }
+
+proof fn faces_have_same_spots(a: [Tap], b: [Tap], face: Face) {
+  require have_same_spots(a, b)
+  claim have_same_spots(on_face(a, face), on_face(b, face))
+
+  if a.size > 0 {
+    faces_have_same_spots(a[..a.size - 1], b[..b.size - 1], face)
+  }
+}
