@@ -72,10 +72,7 @@ pub proof fn spots_keep_their_order(a: [Tap], b: [Tap]) {
 
   claim have_same_spots(a, b)
 
-  if a.last() is some(last) {
-    prove b.size > 0 and b[b.size - 1].spot == last.spot
-    spots_keep_their_order(a[..a.size - 1], b[..b.size - 1])
-  }
+  if a.last() is some(last) { spots_keep_their_order(a[..a.size - 1], b[..b.size - 1]) }
 }
 
 pub type Layout {
@@ -215,6 +212,8 @@ pub fn Layout.from_plan(plan: Plan) -> Layout {
   var layout = Layout.new(plan.tower, plan.limits, plan.scanners)
   for at, rib in plan.ribs {
     invariant every other: Rib { layout.ribs.has(other) == plan.ribs[..at].has(other) }
+
+    // With no repeats to drop, the ribs stay in the plan's order.
     invariant if has_no_repeats(plan.ribs) { layout.ribs == plan.ribs[..at] }
 
     layout.add_rib(rib)
