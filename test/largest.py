@@ -1,7 +1,7 @@
 #!/usr/bin/env python3
 """Opens the largest tower with 1,000 taps in the built program, edits it and checks the export.
 
-Then it does the same with the largest copy.
+Then it does the same with the largest copy, and gives a face of that its channels.
 """
 import collections
 import contextlib
@@ -91,9 +91,36 @@ def copy_a_level():
         press(terminal, b"ue", b"Exported")
 
 
-def check_export(count):
+def connect_a_face():
+    with editor_terminal() as terminal:
+        press(terminal, b"", b"2,020 taps")
+        press(terminal, b"wwwc", b"First")
+        press(terminal, b"2049\r", b"Connected")
+        press(terminal, b"e", b"Exported")
+
+
+def read_export():
     with open("taps.csv") as file:
-        lines = list(csv.DictReader(file))
+        return list(csv.DictReader(file))
+
+
+def check_channels(before):
+    south = [line for line in before if line["face"] == "south"]
+    renamed = {line["channel"]: str(2049 + i) for i, line in enumerate(south)}
+    for was, line in zip(before, read_export(), strict=True):
+        channel = renamed.get(was["channel"], was["channel"])
+        scanner, port = divmod(int(channel) - 1, 64)
+        assert line == {
+            **was,
+            "channel": channel,
+            "scanner": str(scanner + 1),
+            "port": str(port + 1),
+            "too_close_to": renamed.get(was["too_close_to"], was["too_close_to"]),
+        }
+
+
+def check_export(count):
+    lines = read_export()
     assert len(lines) == len({(line["scanner"], line["port"]) for line in lines}) == count
 
     areas = collections.Counter()
@@ -110,3 +137,8 @@ os.remove("taps.csv")
 write_layout([{"face": face, "across": 10 + 2495 * i, "up": 20} for face in FACES for i in range(5)])
 copy_a_level()
 check_export(2020)
+
+copied = read_export()
+connect_a_face()
+check_export(2020)
+check_channels(copied)
