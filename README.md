@@ -50,7 +50,7 @@ dotted, and a tap that's too close to another is a yellow `!`.
 | `t` or Space | Places a tap |
 | `r`, `R` | Starts a row across the face, or up it. The cursor is its other end, `[` and `]` set the count, and Enter places it |
 | `m`, `x`, `c` | Moves, removes or changes the channel of the nearest tap on this face, which is drawn as `◉` |
-| `w` | Selects the nearest tap's level, then its column, then its face. `x`, `m` and `C` then remove, move or copy that group |
+| `w` | Selects the nearest tap's level, then its column, then its face. `x`, `m` and `C` then remove, move or copy that group, and `c` gives it its channels |
 | `N` | Renumbers all channels, face by face from the top down |
 | `v`, `f`, `X` | Adds an upright or a floor rib, or removes the rib at the cursor |
 | `s` | Sets the tower's size, the limits and the ports on a scanner |
@@ -67,10 +67,12 @@ as `‼` if they're too close to another.
 | `x` or Delete | Removes it | Removes its taps |
 | `m` | Asks for its new height or distance across. All of its taps move and keep their channels, or none moves | A face can't be moved |
 | `C` | Asks where the last copy goes, and how many copies. They're spaced as a row's holes would be, with the original as the first | Asks for another face, `s`, `e`, `n` or `w`, or `a` for all three |
+| `c` | Asks for its first channel. Its taps get that one and those after it, in the schedule's order | The same |
 | Escape | Ends the selection | Ends the selection |
 
 A copied hole that can't be drilled, or already has a tap, is left out and never shifted. The
-message counts those and names the first. One `u` undoes a whole copy, move or removal.
+message counts those and names the first. One `u` undoes a whole copy, move, removal or
+change of channels.
 
 A copy to another face keeps its heights, and left stays left as seen from outside. A tap in a
 corner zone keeps its distance from that edge, and any other keeps its proportion of the stretch
@@ -80,6 +82,14 @@ With a new file, this makes twelve levels of 20 taps:
 1. `r` Enter places a row on the south face.
 2. `w` `w` `w` `C` `a` copies that face to the other three.
 3. `w` `C` `384` Tab `11` Enter copies the level every 34 mm, up to 384.
+
+`c` gives a group a run of channels with no gaps, which may go on from one scanner to the next. The
+run can include the group's own channels, and those that it gives up are free for new taps. If a tap
+outside the group has one of the run's channels, the form names it and nothing changes.
+
+So to put three of those twelve levels on each scanner, start with the top one, which has the
+highest channels. `w` `c` `233` Enter moves it out of the way of the next. Going down, the others
+start at 213, 193, 169, 149, 129, 105, 85 and 65, and the lowest three stay as they are.
 
 ## Ribs
 A rib has no depth, and an upright blocks only the face that it's entered on. So enter a corner
@@ -151,10 +161,15 @@ generated sequences.
 - A copy to another face puts each hole exactly where the rules above say, with a half rounded
   toward the nearer edge, or left from the exact middle. The copies of a level or a column are
   within half a millimeter of an even spacing.
+- A group's taps get the channels from the first one on, in the schedule's order and with no gaps,
+  or nothing changes. Once its form has been read, that's refused just when a tap outside the group
+  has one of them, or the last is too large to be a channel. No other tap's channel changes, no tap
+  moves, comes or goes, and every patch keeps its area.
 
 It's only tested which group `w` selects, which faces or places `C` copies to for what's typed,
-which way a half goes in the spacing, the order in which holes are tried and get their channels,
-which tap a refusal names, what the messages say, and that a group's edit is one step of undo.
+which way a half goes in the spacing, the order in which a copy's holes are tried and get their
+channels, which number `c` offers and that it uses the one that's typed, which tap or channel a
+refusal names, what the messages say, and that a group's edit is one step of undo.
 
 **The schedule**
 - It has one line for each tap, in order, with that tap's position in both forms, its channel,
@@ -192,8 +207,8 @@ run time where they aren't proved.
 
 Each edit works out every patch again. With 1,000 taps, that takes about 0.2 s on a 1 m cube and 2 s
 on a 10 m one. With 4,000 taps on the 10 m cube, it takes 17 s. Very long levels cost more: 1,000
-taps at one height on that cube take 15 s. A copy takes about as long as any other edit on its
-result.
+taps at one height on that cube take 15 s. A copy, or a group's change of channels, takes about as
+long as any other edit on its result.
 
 ## The code
 | In src/ | What it has |

@@ -477,6 +477,19 @@ test "the README's twelve levels take three steps" {
   expect desk.layout().taps.count(tap => tap.spot.up % 34 == 10) == 240
 }
 
+test "the README's first channels put three of those levels on each scanner" {
+  var desk = after("r\rwwwCawC384\t11\r")
+  for i, first in [233, 213, 193, 169, 149, 129, 105, 85, 65] {
+    desk.press("g\t{384 - 34 * i}\rwc{first}\r")
+    expect desk.screen.contains("Connected 20 taps")
+  }
+
+  layout = desk.layout()
+  expect layout.taps.all(
+    tap => layout.scanners.socket_of(tap.channel).0 == 1 + tap.spot.up / (3 * 34)
+  )
+}
+
 test "a copy counts the holes that it leaves out, and one that adds none leaves nothing to undo" {
   var desk = ring()
   desk.press("wC280\t2\r")
