@@ -1,5 +1,7 @@
 // Taps that are edited together: a level, a column or a whole face.
-import ./layout { Channel, Layout, Refusal, Tap, have_same_spots, spots_keep_their_order }
+import ./layout {
+  Channel, Layout, Refusal, Tap, have_same_spots, in_reading_order, spots_keep_their_order,
+}
 import ./row
 import ./tower { Face, Length, Offset, Spot }
 
@@ -62,6 +64,10 @@ pub fn Group.has(self, spot: Spot) -> Bool {
 
 // Returns the group's taps in the schedule's order.
 pub fn Group.taps_in(self, layout: Layout) -> List<Tap> {
+  // The claims about edits take a group's taps, and their order, from this.
+  claim in_reading_order(result)
+  claim every tap: Tap { result.has(tap) == (layout.taps.has(tap) and @has(tap.spot)) }
+
   layout.taps.filter(tap => @has(tap.spot))
 }
 
