@@ -23,8 +23,8 @@
     left out.
 12. One `u` undoes a whole copy, move, removal or change of channels. One that changes nothing
     leaves nothing to undo.
-13. `c` gives a group's taps channels in the schedule's order with no gaps, or changes none. No other
-    tap's channel changes, no tap moves, comes or goes, and every patch keeps its area.
+13. `c` gives a group's taps channels in the schedule's order with no gaps, or changes none. No
+    other tap's channel changes, no tap moves, comes or goes, and every patch keeps its area.
 
 ## Other rules
 - The tower is a plain box for now, with no setbacks, tapers or roof taps.
@@ -49,7 +49,8 @@
 - A new tap takes the lowest free channel, and keeps it until `c` or `N` changes it. There are as
   many scanners as the channels need.
 - While a group is selected, only `w`, `x`, Delete, `m`, `C`, `c` and Escape act. Finishing an edit
-  ends the selection, even if it changed nothing, and so does Escape at any point. A refusal doesn't.
+  ends the selection, even if it changed nothing, and so does Escape at any point. A refusal
+  doesn't.
 - Selecting, moving, copying, connecting or removing a group leaves the cursor where it is.
 - A group's run of channels may include those that the group has now. If other taps have some of it,
   the refusal names the lowest.
