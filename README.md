@@ -123,6 +123,15 @@ Escape also leaves it alone, and so does `y` if the file has changed since the q
 file that doesn't start with a schedule's header line is never replaced.
 
 ## What's proved
+The proofs cover the rules below, and not the keys or the screen. So throughout, it's only tested
+which edit a key makes, that a form offers the right numbers and uses those that are typed, and that
+the editor keeps each edit as one step of undo. The screen is only tested too: its colors, marks,
+counts and messages, and which tap or channel a refusal names. The editing keys are compared with a
+plain model, on generated sequences.
+
+The proofs don't rule out a crash. Where a number or an index isn't proved to be in range, it's
+checked as the program runs.
+
 **Patches and flags**
 - A patch's area is the number of 1 mm cells on its face that are nearest to its tap, among the taps
   on that face. So none wraps around a corner. A tied cell goes to the higher tap, or the left one.
@@ -132,83 +141,88 @@ file that doesn't start with a schedule's header line is never replaced.
 - A tap counts as too close just when the inner end of its hole is less than the minimum spacing
   from another's, on the same face, around a corner or across the model. The nearest is named.
 
-The screen is only tested: the colors and marks, the counts on the top line and the text below.
+A hole has no diameter here. The spacing and the clearance are measured from its center, so allow
+for the drill and the tube when you set them.
 
 **Edits**
-- No two taps share a channel, a scanner port or a hole. No hole is within the clearance of a rib
-  behind its face, a neighboring wall, the roof or the base. The taps stay in order, face by face
-  from the top down. That holds after any edit, and for a file that was edited by hand.
+- No two taps share a channel, a scanner port or a hole. Every hole is at least the clearance from
+  the ribs entered on its face, the floor ribs, the neighboring walls, the roof and the base. The
+  taps stay in order, face by face from the top down. That holds after any edit, and for a file that
+  was edited by hand.
 - Placing, moving or reconnecting a tap, or adding a rib, is refused just when it would break one of
   those rules or put a rib's center outside the tower, and then the layout is as it was.
-- Those edits, and removing a tap or a rib, leave every other tap and rib and the setup alone. A new
-  tap takes the lowest free channel. Renumbering changes only channels, and a new setup keeps every
-  tap and rib.
-- A row gets a tap at each of its spots that can be drilled, and nowhere else.
+- Those edits, and removing a tap or a rib, leave every other tap and rib and the setup alone.
+  Renumbering changes only channels, and a new setup keeps every tap and rib.
+- A new tap takes the lowest free channel. For a row's taps, that's only tested.
+- A row gets a tap at each of its spots that can be drilled, and nowhere else. Where its spots fall
+  is only tested.
 - Undo brings back the layout from before an edit, and redo the one from after it.
-
-Which edit a key makes, that the editor keeps it and records it for undo, the reading of a form and
-where a row's spots fall are only tested. The editing keys are compared with a plain model, on
-generated sequences.
 
 **Groups**
 - Removing a group removes just its taps.
 - A level or a column moves whole or not at all, and is refused just when an edge, a rib or another
   tap is in the way of one of its taps. They keep their channels, and nothing else changes.
-- A copy only adds taps. Once its form has been read, it's refused just when it would try more than
-  2,000 holes. Each of its holes that can be drilled gets a tap, and no other spot does. The taps
-  that are added and the holes that are left out add up to those that were tried. No channel below a
-  new tap's is left free.
-- A copy to another face puts each hole exactly where the rules above say, with a half rounded
-  toward the nearer edge, or left from the exact middle. The copies of a level or a column are
-  within half a millimeter of an even spacing.
+- A copy only adds taps. Each of its holes gets a tap if it can be drilled, or else is counted as
+  left out, and no other spot gets one. No channel below a new tap's is left free. Once the form has
+  accepted its numbers, a copy is refused just when it would try more than 2,000 holes.
+- A copy to another face puts each hole where "Levels, columns and faces" says, to the nearest
+  millimeter. A half goes toward the nearer edge, or left from the exact middle.
+- The copies of a level or a column are within half a millimeter of an even spacing. Which way a
+  half goes is only tested.
 - A group's taps get the channels from the first one on, in the schedule's order and with no gaps,
-  or nothing changes. Once its form has been read, that's refused just when a tap outside the group
-  has one of them, or the last is too large to be a channel. No other tap's channel changes, no tap
-  moves, comes or goes, and every patch keeps its area.
+  or nothing changes. That's refused just when a tap outside the group has one of them, or the last
+  is too large to be a channel. No other tap's channel changes, no tap moves, comes or goes, and
+  every patch keeps its area.
 
-It's only tested which group `w` selects, which faces or places `C` copies to for what's typed,
-which way a half goes in the spacing, the order in which a copy's holes are tried and get their
-channels, which number `c` offers and that it uses the one that's typed, which tap or channel a
-refusal names, what the messages say, and that a group's edit is one step of undo.
+It's only tested which group `w` selects, which faces or places `C` copies to, and the order in
+which a copy's holes are tried and get their channels.
 
 **The schedule**
-- It has one line for each tap, in order, with that tap's position in both forms, its channel,
-  scanner and port, its patch's area and limit, and its flags.
+- It has one line for each tap, in order, with that tap's position on its face and in the model, its
+  channel, scanner and port, its patch's area and limit, and its flags.
 - No two lines have the same point or the same port, and a tapped face's lines add up to its area.
 
-That proof stops where each line is handed to the CSV writer. The text, with its header and the
-order of its columns, is only tested, against a slow model that measures every cell.
+That's proved of each line's values. The CSV text, with its header and the order of its columns, is
+only tested, against a slow model that measures every cell.
 
-**The files**
-- The text that's saved for a layout, or printed if it can't be saved, always opens as exactly that
-  layout. A file that reads as a layout's JSON is refused just when a tap or a rib breaks a rule
-  above. Otherwise all of its taps, ribs and settings are kept, though a rib that's listed twice
-  counts once. That a file which leaves out a setting doesn't read as a layout is only tested.
-- A save goes ahead only if it finds no file, or what this run read or wrote. An export goes ahead
-  only if it finds no file, an empty one, or one with the schedule's first line. Picking out that
-  line is only tested. No other code touches a file.
+**Opening a layout**
+- The text that's saved for a layout, or printed if it can't be saved, reads back as exactly that
+  layout.
+- Once a file's settings, ribs and taps have been read, they're refused just when a tap or a rib
+  breaks a rule under "Edits". Otherwise all are kept, though a rib that's listed twice counts once.
+
+It's only tested that a good file does open in the editor, that a hand-edited one is read as it's
+written, and that one with a missing setting is refused.
+
+**Saving and exporting**
+- A save goes ahead only if it finds no file, or what this run read or wrote.
+- An export goes ahead only if it finds no file, an empty one, or one that starts with a schedule's
+  header line. Picking out that line is only tested.
 - Without a yes, an export replaces only an empty file, what it's about to write, what this run last
-  exported or the schedule that it remembered at the start. With a yes, it replaces only exactly the
-  contents that the yes was for. It's only tested that the remembered schedule is the opened
-  layout's, that only `y` gives a yes, that the yes is for the file that was asked about, and that
-  `e` asks just when it should, with the right counts.
-- A save or an export checks that it isn't about to read a pipe or a device.
+  exported or the schedule that it remembered at the start. That this is the opened layout's
+  schedule is only tested.
+- With a yes, it replaces only exactly the contents that the yes was for. It's only tested that `e`
+  asks just when it should, that only `y` gives a yes, and that the yes is for what it asked about.
+- Nothing but opening, saving and exporting touches a file. A save or an export checks that it isn't
+  about to read a pipe or a device.
 - After a save has failed, no layout counts as saved, even one that undo brings back.
-- Once the editor has run, the exit code is 0 only if the last save succeeded. If the run has work
-  to lose, that means that it has just been written, or just been seen in the file.
+- When you quit, the exit code is 0 only if the last save succeeded. If there's work to lose,
+  that means that the layout has just been written, or just been seen in the file.
 
 It's only tested that the layout on the screen is the one that's saved, exported or printed, that
 it's saved as you work, that the top line warns when it isn't, that an export never takes the
 layout's own name, and that a kill, a power cut, a failing disk or another editor leaves a whole
-file. A program that writes the file in the instant before a save replaces it isn't noticed.
+file.
 
-The proofs are about calls that return. Overflow, indexes and the ranges of numbers are checked at
-run time where they aren't proved.
+Two things aren't noticed. Another program's write is lost if it comes in the instant before a save
+or an export replaces the file. And `e` exports what's on the screen, with no warning if the
+layout's file has been changed since you opened it.
 
+## Speed
 Each edit works out every patch again. With 1,000 taps, that takes about 0.2 s on a 1 m cube and 2 s
 on a 10 m one. With 4,000 taps on the 10 m cube, it takes 17 s. Very long levels cost more: 1,000
-taps at one height on that cube take 15 s. A copy, or a group's change of channels, takes about as
-long as any other edit on its result.
+taps at one height on that cube take 15 s, or over 30 s if they're all on one face. A copy, or a
+group's change of channels, takes about as long as any other edit on its result.
 
 ## The code
 | In src/ | What it has |
