@@ -71,6 +71,37 @@ test "SIGTERM saves the work" with scenarios {
   })
 }
 
+test "a signal ends with the work saved or printed, however long another save keeps it waiting"
+    with scenarios {
+  (signal, held_for) = (each(unix.SignalKind.term, :hup, :int, :quit), each(1s, 4s, 1m))
+  keys = each("t", "tq")  // After q, the signal comes during the last save.
+  on_machine(() => {
+    expect finish(start()) == 0
+    editor = start()
+    (_, code) = tasks.all(
+      () => hold_up_saves(held_for),
+      () => {
+        editor.type_text(keys)
+        _ = tasks.sleep(500ms)
+        editor.signal(signal)
+        editor.wait_for_exit(20s)
+      },
+    )
+
+    is_printed = editor.terminal_output().contains(`"channel":1`)
+    expect (saved_taps(), is_printed) == if held_for < 1m { (1, false) } else { (0, true) }
+    expect code == Int(signal.exit_code())
+  })
+}
+
+// Starts to save the layout's file and then gives up, as an editor might that's been suspended.
+fn hold_up_saves(time: Duration) {
+  io.save_with("tower.json", _ => {
+    _ = tasks.sleep(time)
+    fail io.error("tower.json", :canceled)
+  }) catch _ {}
+}
+
 test "a kill loses only the last moment's work" with scenarios {
   on_machine(() => {
     editor = start()

@@ -5,9 +5,11 @@ Keys take no time on a simulated machine, so only the built program can show thi
 """
 import contextlib
 import fcntl
+import itertools
 import json
 import os
 import pty
+import resource
 import select
 import signal
 import struct
@@ -18,6 +20,18 @@ import time
 # These keys put 1,024 taps in a grid on a 10 m cube.
 GRID = b"s10000\t10000\t10000\rg10\t10\rr" + b"]" * 11 + b"\rwC9990\t15\rwwwCa"
 
+SIGNALS = [signal.SIGTERM, signal.SIGHUP, signal.SIGINT, signal.SIGQUIT]
+
+# Keys that can be repeated forever: edits, undo, groups, forms, rows, exports and just looking.
+BUSYWORK = [b"xu", b"uU", b"wwxu", b"s\r", b"kr\ru", b"e", b"nlh+-"]
+
+
+def allow_signals():
+    """A program that's started in the background would ignore some, and SIGQUIT leaves a core."""
+    for how in SIGNALS:
+        signal.signal(how, signal.SIG_DFL)
+    resource.setrlimit(resource.RLIMIT_CORE, (0, 0))
+
 
 class Editor:
     def __init__(self):
@@ -25,7 +39,9 @@ class Editor:
         fcntl.ioctl(self.terminal, termios.TIOCSWINSZ, struct.pack("HHHH", 24, 80, 0, 0))
         command = [os.environ["PROGRAM"], "tower.json", "taps.csv"]
         environment = {**os.environ, "TERM": "xterm-256color"}
-        self.process = subprocess.Popen(command, stdin=its_end, stdout=its_end, stderr=its_end, env=environment)
+        self.process = subprocess.Popen(
+            command, stdin=its_end, stdout=its_end, stderr=its_end, env=environment, preexec_fn=allow_signals
+        )
         os.close(its_end)
 
     def read(self):
@@ -44,7 +60,8 @@ class Editor:
             output += more
 
     def stop(self, keys, how):
-        """Sends the keys at once, and then the signal. Returns the layouts that are printed."""
+        """Sends as many of the keys as the terminal holds, and then the signal. Returns what's printed."""
+        os.set_blocking(self.terminal, False)
         os.write(self.terminal, keys)
         time.sleep(0.5)
         self.process.send_signal(how)
@@ -100,4 +117,21 @@ def check_printed(grid):
         pass
 
 
-check_printed(make_grid())
+def check_kept(grid, keys, can_save, how):
+    """The work is a change to 99 ports, which the waiting keys leave alone."""
+    opened = grid if can_save else grid + b" "
+    write_layout(grid)
+    with open_editor(b"1,024 taps") as editor:
+        write_layout(opened)
+        editor.press(b"s\x1b[A99\rx", b"Removed" if can_save else b"NOT SAVED")
+        printed = editor.stop(keys * 100_000, how)
+
+    assert len(printed) == (0 if can_save else 1) and (can_save or read_layout() == opened)
+    assert json.loads(read_layout() if can_save else printed[0])["scanners"]["ports"] == 99
+
+
+grid = make_grid()
+check_printed(grid)
+for (can_save, keys), how in zip(itertools.product([False, True], BUSYWORK), itertools.cycle(SIGNALS)):
+    print(f"{how.name} behind {keys}, with saving {'on' if can_save else 'refused'}", flush=True)
+    check_kept(grid, keys, can_save, how)
