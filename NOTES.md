@@ -25,6 +25,8 @@
     leaves nothing to undo.
 13. `c` gives a group's taps channels in the schedule's order with no gaps, or changes none. No
     other tap's channel changes, no tap moves, comes or goes, and every patch keeps its area.
+14. A signal ends the program with the work saved or printed, however many keys are waiting.
+    README.md gives the limits.
 
 ## Other rules
 - The tower is a plain box for now, with no setbacks, tapers or roof taps.

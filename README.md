@@ -218,6 +218,15 @@ Two things aren't noticed. Another program's write is lost if it comes in the in
 or an export replaces the file. And `e` exports what's on the screen, with no warning if the
 layout's file has been changed since you opened it.
 
+## Signals
+SIGTERM, SIGINT, SIGHUP and SIGQUIT end the program with the work saved, or printed if it can't be
+saved. Keys that are still waiting are dropped, however many there are.
+
+The program has 10 s for that. It finishes the edit in hand, and gives the last save up to 5 s. So
+the work since the last good save can still be lost if one edit takes over 5 s (see "Speed"), if the
+disk or the terminal has stopped responding, or if the terminal that it would be printed on has been
+closed. SIGKILL, or a SIGINT that follows an earlier signal, ends it at once.
+
 ## Speed
 Each edit works out every patch again. With 1,000 taps, that takes about 0.2 s on a 1 m cube and 2 s
 on a 10 m one. With 4,000 taps on the 10 m cube, it takes 17 s. Very long levels cost more: 1,000

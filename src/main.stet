@@ -5,8 +5,11 @@ import cli
 import file_changes
 import io
 import screen_io { ScreenIo }
+import sockets
 import system
+import tasks
 import terminal
+import unix { SignalKind }
 import extra/term_ui as ui
 import ./app { App }
 import ./layout { Layout }
@@ -20,8 +23,12 @@ data Options { layout: cli.File, schedule: cli.File }
 
 Options is cli.Cli { layout as "LAYOUT", schedule as "SCHEDULE" }
 
-// How long the program has to finish after a signal such as SIGTERM.
-const time_to_stop = 5s
+// After one of these signals, the program has `time_to_stop` to finish the edit in hand, try a last
+// save for up to `time_to_save`, and print the layout if that fails.
+const stop_signals: List<SignalKind> = [:term, :int, :hup, :quit]
+const time_to_stop = 10s
+const time_to_save = 5s
+
 const save_delay = 250ms
 
 // Each of these says what it may overwrite, and nothing else touches a file.
@@ -77,20 +84,55 @@ fn export_if_wanted(edit state: State, layout_path: Path, schedule_path: Path) {
   editor.report_export()
 }
 
+// A signal is only noticed at a wait, and there's none between keys that arrive together. So this
+// looks for one before each key, and then drops that key and the rest.
+fn quit_at_signal() {
+  ui.intercept_keys(_ => {
+    if tasks.yield_now() { return false }
+    ui.quit()
+    true
+  })
+}
+
 // Takes over the terminal, runs the view until it ends, and then puts the terminal back.
 fn run_on_screen(edit state: State, layout_path: Path, schedule_path: Path) -> ui.Ending {
   options = ui.Options { uses_mouse: false, uses_alt: false }
-  (ending, received) = terminal.full_screen(time_to_stop, screen => with ScreenIo = screen.io() {
+  (ending, _) = terminal.full_screen(time_to_stop, screen => with ScreenIo = screen.io() {
     ui.run(edit state, options, (edit draft, edit provider) => with ui.View = edit provider {
+      quit_at_signal()
       view.show(edit draft.app)
       autosave(edit draft, layout_path)
       export_if_wanted(edit draft, layout_path, schedule_path)
     })
   })
 
-  // If a signal stopped the program, it exits by that signal once main has returned.
-  if received is some(signal) { Signals.exit_with_signal(signal) }
   ending
+}
+
+// A save waits its turn for as long as it takes, but after a signal it has to leave time to print.
+fn save_at_end(edit state: State, path: Path) {
+  layout = state.app.survey.layout
+  state.storage.finish(path, layout) catch e {
+    if not tasks.is_canceled() { fail e }
+    tasks.uncanceled(time_to_save, () => state.storage.finish(path, layout))
+  }
+}
+
+// Runs the editor, saves or prints its work, and returns the exit code.
+fn edit_and_keep(edit state: State, layout_path: Path, schedule_path: Path) -> u8 {
+  ending = run_on_screen(edit state, layout_path, schedule_path) catch e {
+    return io.report(1, "taplayout: can't use the terminal: {e}")
+  }
+
+  save_at_end(edit state, layout_path) catch e {
+    Console.print(storage.to_printout(state.app.survey.layout))
+    return io.report(1, "taplayout: can't save the layout, so it's printed above: {e}")
+  }
+
+  match ending {
+    :quit => 0
+    :interrupted => 130  // as a shell reports Ctrl-C
+  }
 }
 
 fn main() -> u8 {
@@ -107,18 +149,13 @@ fn main() -> u8 {
 
   editor = App.new(opened.saved else Layout.new())
   var state = State { exporter: Exporter.new(editor.survey), app: editor, storage: opened }
-  ending = run_on_screen(edit state, path, options.schedule.path()) catch e {
-    return io.report(1, "taplayout: can't use the terminal: {e}")
-  }
+  (exit_code, received) = sockets.until_signal(
+    stop_signals,
+    time_to_stop,
+    () => edit_and_keep(edit state, path, options.schedule.path()),
+  )
 
-  layout = state.app.survey.layout
-  state.storage.finish(path, layout) catch e {
-    Console.print(storage.to_printout(layout))
-    return io.report(1, "taplayout: can't save the layout, so it's printed above: {e}")
-  }
-
-  match ending {
-    :quit => 0
-    :interrupted => 130  // as a shell reports Ctrl-C
-  }
+  // If a signal stopped the program, it exits by that signal once main has returned.
+  if received is some(signal) { Signals.exit_with_signal(signal) }
+  exit_code
 }
