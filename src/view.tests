@@ -216,6 +216,37 @@ test "ribs are drawn, refuse a tap, and can be removed" {
   expect desk.screen.contains("for tap 1, the hole")
 }
 
+const tall_tower = "s300\t300\t1800\r"
+
+test "of two ribs that share a character, X removes the nearer, which the cursor's line names" {
+  var desk = after("{tall_tower}f100\rf115\r")
+  for (up, center) in [(100, 100), (108, 115), (107, 100)] {
+    desk.press("g50\t{up}\r")
+    expect desk.screen.contains("{up} up · the floor rib at {center} up is 3 mm thick")
+    desk.press("X")
+    expect desk.screen.contains("Removed the floor rib at {center} up.")
+    desk.press("u")
+  }
+}
+
+test "X finds a rib that would stop a hole, though it's drawn in another character" {
+  (up, message) = each(
+    (50, "There's no rib under the cursor."),
+    (51, "Removed the floor rib at 55 up."),
+    (53, "Removed the floor rib at 55 up."),
+  )
+  expect after("f55\t6\rg50\t{up}\rX").screen.contains(message)
+}
+
+test "where an upright meets a floor rib, X removes the nearer, or else the one added last" {
+  (keys, name) = each(
+    ("{tall_tower}v100\rf115\rg100\t100", "the rib at 100 across the south face"),
+    ("v50\rf100\rg50\t100", "the floor rib at 100 up"),
+    ("f100\rv50\rg50\t100", "the rib at 50 across the south face"),
+  )
+  expect after("{keys}\rX").screen.contains("Removed {name}.")
+}
+
 test "a corner post blocks just the faces that it's entered on" {
   on_south = "s114\t76\t457\rv106\t10\r\t"
   on_both = "{on_south}v8\t10\r"
