@@ -365,6 +365,21 @@ pub fn App.rib_at_cursor(self) -> Rib? {
 }
 
 pub fn App.remove_rib(edit self) {
+  spec before = old @survey.layout
+  spec spot = old @cursor
+
+  // It never removes a rib that the cursor is outside while leaving one that it's inside.
+  claim every gone in before.ribs {
+    @survey.layout.ribs.has(gone)
+      or gone.covers(spot)
+      or every rib in before.ribs { not rib.covers(spot) }
+  }
+
+  // Where a rib would stop a hole, there's one to remove.
+  claim if any rib in before.ribs { rib.blocks(spot, before.tower.clearance) } {
+    any gone in before.ribs { not @survey.layout.ribs.has(gone) }
+  }
+
   rib = @rib_at_cursor() else return @complain("There's no rib under the cursor.")
   @attempt((edit draft) => {
     draft.remove_rib(rib)

@@ -29,6 +29,15 @@ pub fn Course.offset_of(self, spot: Spot) -> Offset? {
   }
 }
 
+// Whether a spot is inside the rib, or exactly on its side.
+pub spec fn Rib.covers(self, spot: Spot) -> Bool {
+  (near_side, far_side) = (2 * @center - @thickness, 2 * @center + @thickness)
+  match @course {
+    :upright(face) => face == spot.face and near_side <= 2 * spot.across <= far_side
+    :floor => near_side <= 2 * spot.up <= far_side
+  }
+}
+
 // Returns whether a hole here would be in the rib, or less than `clearance` from its side.
 pub fn Rib.blocks(self, spot: Spot, clearance: Length) -> Bool {
   // A hole that isn't blocked is clear of one side or the other. These are in half millimeters.

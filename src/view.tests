@@ -247,6 +247,67 @@ test "where an upright meets a floor rib, X removes the nearer, or else the one 
   expect after("{keys}\rX").screen.contains("Removed {name}.")
 }
 
+// A rib that's within 8 mm of the south face's point 50, 50, or of that point on the east face.
+data NearbyRib { kind: Quarter, center: Small, thickness: Small }
+
+fn NearbyRib.rib(self) -> Rib {
+  Rib {
+    course: match @kind {
+      0 => :upright(:east)
+      1 => :upright(:south)
+      else => :floor
+    },
+    center: 42 + @center,
+    thickness: 1 + @thickness % 8,
+  }
+}
+
+// Looks at the ribs in the order that they were added, and measures in real millimeters.
+fn rib_to_remove(state: App) -> Rib? {
+  var best: Rib? = none, least = (F64.infinity(), 0.0)
+  for rib in state.survey.layout.ribs {
+    if rib.course is :upright(face) and face != state.cursor.face { continue }
+    offset = if rib.course is :floor { state.cursor.up } else { state.cursor.across }
+    to_center = F64(offset - rib.center).abs()
+    to_side = max(to_center - F64(rib.thickness) / 2.0, 0.0)
+    stops_a_hole = to_side < F64(state.survey.layout.tower.clearance)
+    if not stops_a_hole and not state.sheet().shows_rib_at(rib, state.cursor) { continue }
+    if to_side < least.0 or (to_side == least.0 and to_center <= least.1) {
+      (best, least) = (rib, (to_side, to_center))
+    }
+  }
+
+  best
+}
+
+test "at any zoom, X removes the ribs near the cursor in the order that a plain model does" (
+  ribs: List<NearbyRib>,
+  cursor: (Small, Small),
+  clearance: Quarter,
+  zoom: Small,
+) {
+  var layout = Layout.new(Tower { ..usual_tower, clearance: 1 + clearance })
+  for nearby in ribs.first_items(8) { layout.add_rib(nearby.rib()) }
+  state = App {
+    ..App.new(layout),
+    cursor: at(:south, 42 + cursor.0, 42 + cursor.1),
+    zoom: zoom % 6,
+  }
+
+  var desk = Desk { state, session: ui.Session.new((100, 8)) }
+  desk.press("")
+  while rib_to_remove(desk.state) is some(rib) {
+    expect desk.screen.contains(" up · {rib.name()} is {rib.thickness} mm thick")
+    left = desk.layout().ribs.filter(other => other != rib)
+    desk.press("X")
+    expect desk.screen.contains("Removed {rib.name()}.") and desk.layout().ribs == left
+  }
+
+  expect not desk.screen.contains("thick")
+  desk.press("X")
+  expect desk.screen.contains("There's no rib under the cursor.")
+}
+
 test "a corner post blocks just the faces that it's entered on" {
   on_south = "s114\t76\t457\rv106\t10\r\t"
   on_both = "{on_south}v8\t10\r"
