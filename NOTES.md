@@ -27,6 +27,7 @@
     other tap's channel changes, no tap moves, comes or goes, and every patch keeps its area.
 14. A signal ends the program with the work saved or printed, however many keys are waiting.
     README.md gives the limits.
+15. `X` never removes a rib that the cursor is outside while leaving one that it's inside.
 
 ## Other rules
 - The tower is a plain box for now, with no setbacks, tapers or roof taps.
@@ -35,6 +36,8 @@
 - The limits on patches and spacing are settings of the layout.
 - A rib has no depth, and an upright blocks only the face that it's entered on.
 - Only a rib's center has to be inside the tower, however thick it is.
+- For `X`, a cursor that's exactly on a rib's side counts as inside it. Adding a rib that's already
+  there doesn't make it the one added last.
 - About 1,000 taps must be quick.
 - Lengths are whole millimeters, up to 10 m. A larger one is refused as a typing mistake.
 - A form shows all that's typed or pasted, and refuses anything but digits, such as 12.5 or 1,200.

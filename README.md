@@ -99,6 +99,10 @@ other face can run into it, and isn't refused.
 For a 10 mm post in the south-east corner of a tower that's 114 mm wide, with 3 mm walls, type
 `v` `106` Tab `10` Enter on the south face, and `v` `8` Tab `10` Enter on the east face.
 
+`X` chooses among the ribs that are drawn in the cursor's character or would stop a hole at the
+cursor. It removes the one whose side is nearest, counting 0 anywhere inside it. A tie goes to the
+nearest center, and then to the rib added last. The cursor's line names that rib.
+
 ## The schedule
 It has a line for each tap, face by face from the top down.
 
@@ -153,6 +157,9 @@ for the drill and the tube when you set them.
   those rules or put a rib's center outside the tower, and then the layout is as it was.
 - Those edits, and removing a tap or a rib, leave every other tap and rib and the setup alone.
   Renumbering changes only channels, and a new setup keeps every tap and rib.
+- Removing the rib at the cursor never takes one that the cursor is outside while leaving one that
+  it's inside, and always takes one if a rib would stop a hole there. The rest of that choice is
+  only tested.
 - A new tap takes the lowest free channel. For a row's taps, that's only tested.
 - A row gets a tap at each of its spots that can be drilled, and nowhere else. Where its spots fall
   is only tested.

@@ -360,8 +360,23 @@ pub fn App.begin_rib(edit self, course: Course) {
   @mode = :filling(form.new_rib(Rib { course, center, thickness }))
 }
 
+// Returns the nearest of the ribs that are drawn in the cursor's character or would stop a hole
+// there. A tie goes to the one that was added last.
 pub fn App.rib_at_cursor(self) -> Rib? {
-  @survey.layout.ribs.last_where(rib => @sheet().shows_rib_at(rib, @cursor))
+  claim match result {
+    some(found) => @survey.layout.ribs.has(found)
+      and (found.covers(@cursor) or every rib in @survey.layout.ribs { not rib.covers(@cursor) })
+    none => every rib in @survey.layout.ribs {
+      not rib.blocks(@cursor, @survey.layout.tower.clearance)
+    }
+  }
+
+  layout = @survey.layout
+  layout.ribs.reversed()
+    .filter(
+      rib => @sheet().shows_rib_at(rib, @cursor) or rib.blocks(@cursor, layout.tower.clearance)
+    )
+    .min_by(rib => rib.distances_to(@cursor))
 }
 
 pub fn App.remove_rib(edit self) {

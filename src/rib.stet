@@ -58,6 +58,14 @@ pub fn Rib.blocks(self, spot: Spot, clearance: Length) -> Bool {
   2 * (offset - @center).abs() < @thickness + 2 * clearance
 }
 
+// Returns how far a spot is from the rib's side, which is 0 inside it, and from its center. Both
+// are in half millimeters.
+pub fn Rib.distances_to(self, spot: Spot) -> (Int, Int) {
+  offset = @course.offset_of(spot) else panic("the rib is behind the spot's face")
+  to_center = 2 * (offset - @center).abs()
+  (max(to_center - @thickness, 0), to_center)
+}
+
 pub fn Rib.name(self) -> Text {
   match @course {
     :upright(face) => "the rib at {@center} across the {face.name} face"
