@@ -334,6 +334,21 @@ test "a row's count and its other end can be changed, but not its face" {
   expect after("rkk\x1b").state == after("").state
 }
 
+test "a step and its opposite leave a row straight, and a moved tap where it was" {
+  (keys, spots) = each(
+    (each("rkj", "r\x1b[5~\x1b[6~"), along(:south, [9, 30, 50, 70, 91], 24)),
+    ("Rlh", [24, 112, 200, 288, 376].map(up => at(:south, 9, up))),
+    ("tmlhkj", along(:south, [9], 24)),
+  )
+  desk = after("g9\t24\r{keys}\r")
+  expect desk.spots(1, 99) == spots and desk.state.mode is :browsing
+}
+
+test "Shift can still tilt a row, and the cursor alone doesn't come back to where it was" {
+  expect after("g9\t24\rrKh\r").spots(5, 99) == [at(:south, 85, 25)]
+  expect after("g9\t24\rkj").state.cursor == at(:south, 9, 20)
+}
+
 test "c connects a tap to a free channel, and N renumbers them all" {
   var desk = after("tkkktc1\r")
   expect desk.screen.contains("channel 1 is in use")
