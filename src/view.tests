@@ -1,4 +1,5 @@
 // A Session runs the view with no terminal.
+import random
 import ./helpers { Sketch, Small, at, layout_of }
 import ./layout { Layout, Limits, Plan, Tap, usual_tower }
 import ./rib { Rib }
@@ -347,6 +348,53 @@ test "a step and its opposite leave a row straight, and a moved tap where it was
 test "Shift can still tilt a row, and the cursor alone doesn't come back to where it was" {
   expect after("g9\t24\rrKh\r").spots(5, 99) == [at(:south, 85, 25)]
   expect after("g9\t24\rkj").state.cursor == at(:south, 9, 20)
+}
+
+table Motion   | keys: Str | is_step: Bool {
+  left         | "h"       | true
+  right        | "l"       | true
+  down         | "j"       | true
+  up           | "k"       | true
+  page_down    | "\x1b[6~" | true
+  page_up      | "\x1b[5~" | true
+  nudge_across | "L"       | false
+  nudge_up     | "K"       | false
+  turn         | "\t"      | false
+  turn_back    | "\x1b[Z"  | false
+}
+
+// The tower is so small that steps often come back, meet an edge or go around a corner.
+test "a step onto the screen's row or column of a row's start or a moved tap lines up with it" (
+  face: Face,
+  from: (Small, Small),
+  seed: u8,
+) {
+  var rng = random.new(seed)
+  origin = at(face, 2 + from.0, 2 + 3 * from.1)
+  var desk = Desk.new(Tower { ..cube, width: 19, depth: 23, height: 52 }, (40, 8))
+  (desk.state.cursor, desk.state.zoom) = (origin, each(0..4))
+  desk.press(each("r", "R", "tm"))
+  for _ in 0..60 {
+    motion = Motion.all[rng.below(Motion.all.size)]
+    var browser = Desk {
+      state: App { ..desk.state, mode: :browsing },
+      session: ui.Session.new((40, 8)),
+    }
+
+    browser.press(motion.keys)
+    (was, sheet) = (desk.state.cursor, desk.state.sheet())
+    var expected = copy browser.state.cursor
+    if desk.state.mode is :laying_row(_) and expected.face != face { expected = copy was }
+
+    (left, reached, home) = (sheet.place_of(was), sheet.place_of(expected), sheet.place_of(origin))
+    if motion.is_step and left.0 != home.0 and reached.0 == home.0 {
+      expected.across = origin.across
+    }
+
+    if motion.is_step and left.1 != home.1 and reached.1 == home.1 { expected.up = origin.up }
+    desk.press(motion.keys)
+    expect desk.state.cursor == expected
+  }
 }
 
 test "c connects a tap to a free channel, and N renumbers them all" {
