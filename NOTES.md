@@ -49,6 +49,8 @@
 - The corner limit can't be set above the usual one.
 - A flag doesn't stop a tap from being placed or exported. The export says how many are flagged.
 - A row leaves out each hole that can't be drilled, says how many it placed, and doesn't shift any.
+- A step that's stopped by an edge arrives nowhere, so it doesn't line the cursor up with a row's
+  first hole or a moved tap. A moved tap's screen row runs across all four faces.
 - A rib or a setup that an existing tap or rib wouldn't fit is refused. Nothing is dropped to make
   room.
 - A new tap takes the lowest free channel, and keeps it until `c` or `N` changes it. There are as

@@ -57,6 +57,10 @@ dotted, and a tap that's too close to another is a yellow `!`.
 | `u`, `U` | Undoes or redoes |
 | `e`, `?`, `q` | Exports, shows the keys, or saves and quits |
 
+While a row is being laid, a step that arrives on the screen row of its first hole takes that hole's
+exact height, and so does PgUp or PgDn. A step that arrives on its screen column takes its exact
+distance across. While `m` moves a tap, the same goes for the tap's old place.
+
 ## Levels, columns and faces
 `w` selects the nearest tap's level, which is every tap at its height on all four faces. Another `w`
 selects its column on this face, and a third the whole face. The group's taps are drawn as `◆`, or

@@ -69,10 +69,34 @@ pub fn App.go_near(edit self, face: Face, across: Int, up: Int) {
 
 pub fn App.step_sideways(edit self, direction: Int) {
   spot = @sheet().beside(@cursor, direction)
-  if @can_reach(spot.face) { @cursor = spot }
+  if not @can_reach(spot.face) { return }
+
+  @cursor = spot
+  if @origin() is some(origin) and @sheet().place_of(origin).0 == @sheet().place_of(spot).0 {
+    @cursor.across = origin.across
+  }
 }
 
-pub fn App.step_up(edit self, rows: Int) { @cursor.up = @sheet().up().moved(@cursor.up, rows) }
+pub fn App.step_up(edit self, rows: Int) {
+  axis = @sheet().up()
+  up = axis.moved(@cursor.up, rows)
+  if up == @cursor.up { return }
+
+  @cursor.up = up
+  if @origin() is some(origin) and axis.line_of(origin.up) == axis.line_of(up) {
+    @cursor.up = origin.up
+  }
+}
+
+// The row's first hole, or the old place of the tap that's being moved. A step that arrives on its
+// screen row or column lines up with it exactly, so that what looks straight is straight.
+fn App.origin(self) -> Spot? {
+  match @mode {
+    :laying_row(first) => first
+    :moving(tap) => tap.spot
+    else => none
+  }
+}
 
 // Moves the cursor by millimeters, whatever the zoom.
 pub fn App.nudge(edit self, across: Int, up: Int) {
