@@ -1,7 +1,8 @@
 #!/usr/bin/env python3
 """Opens the largest tower with 1,000 taps in the built program, edits it and checks the export.
 
-Then it does the same with the largest copy, and gives a face of that its channels.
+Then it does the same with the largest copy, and gives a face of that its channels. Last,
+it checks that 1,000 taps in one long level are quick.
 """
 import collections
 import contextlib
@@ -20,6 +21,7 @@ import time
 SIDE = 10_000
 FACES = ["south", "east", "north", "west"]
 TAPS_PER_FACE = 250
+A_FEW_SECONDS = 5
 
 
 def scattered_spots():
@@ -44,11 +46,11 @@ def write_layout(spots):
         json.dump(layout, file)
 
 
-def press(terminal, keys, expected):
+def press(terminal, keys, expected, limit=60):
     started, output = time.monotonic(), b""
     os.write(terminal, keys)
     while expected not in output:
-        assert select.select([terminal], [], [], 60)[0], f"it didn't show {expected}"
+        assert select.select([terminal], [], [], limit)[0], f"it didn't show {expected} in {limit} s"
         output += os.read(terminal, 1 << 16)
     print(f"{expected.decode()}: {time.monotonic() - started:.2f} s")
 
@@ -99,6 +101,32 @@ def connect_a_face():
         press(terminal, b"e", b"Exported")
 
 
+def make_a_long_level():
+    with editor_terminal() as terminal:
+        press(terminal, b"", b"South")
+        press(terminal, b"s10000\t10000\t10000\rg10\t20\rtwwC9001\t999", b"Copies")
+        press(terminal, b"\r", b"1,000 taps", A_FEW_SECONDS)
+
+
+def edit_quickly():
+    with editor_terminal() as terminal:
+        press(terminal, b"", b"1,000 taps", A_FEW_SECONDS)
+        press(terminal, b"x", b"999 taps", A_FEW_SECONDS)
+        press(terminal, b"u", b"1,000 taps", A_FEW_SECONDS)
+        press(terminal, b"e", b"Exported", A_FEW_SECONDS)
+
+
+def widen_the_corner_zone():
+    with editor_terminal() as terminal:
+        press(terminal, b"", b"1,000 taps", A_FEW_SECONDS)
+        press(terminal, b"s" + b"\t" * 7 + b"10000\r", b"Changed", A_FEW_SECONDS)
+
+
+def check_long_level():
+    assert [int(line["area_mm2"]) for line in read_export()] == [150_000] + [90_000] * 998 + [10_030_000]
+    os.remove("taps.csv")
+
+
 def read_export():
     with open("taps.csv") as file:
         return list(csv.DictReader(file))
@@ -142,3 +170,12 @@ copied = read_export()
 connect_a_face()
 check_export(2020)
 check_channels(copied)
+
+os.remove("tower.json")
+os.remove("taps.csv")
+make_a_long_level()
+edit_quickly()
+check_long_level()
+widen_the_corner_zone()
+edit_quickly()
+check_long_level()
