@@ -2,13 +2,14 @@
 """Opens the largest tower with 1,000 taps in the built program, edits it and checks the export.
 
 Then it does the same with the largest copy, and gives a face of that its channels. Last,
-it checks that 1,000 taps in one long level are quick.
+it checks that 1,000 taps are quick, in one long level and however else they're arranged.
 """
 import collections
 import contextlib
 import csv
 import fcntl
 import json
+import math
 import os
 import pty
 import random
@@ -34,10 +35,25 @@ def scattered_spots():
     ]
 
 
-def write_layout(spots):
+def arrangements():
+    """Ways to put 1,000 taps on one face. In most, every row or column of cells crosses every patch."""
+    rng = random.Random(2)
+    yield "a column", lambda i: (5000, 10 + 9 * i)
+    yield "a level with no gaps", lambda i: (4500 + i, 5000)
+    yield "a diagonal", lambda i: (10 + 9 * i, 10 + 9 * i)
+    yield "a slight slope", lambda i: (10 + 9 * i, 5000 - i // 10)
+    yield "a zigzag", lambda i: (10 + 9 * i, 20 + i % 2)
+    yield "two levels", lambda i: (10 + 19 * (i // 2), 20 + 9960 * (i % 2))
+    yield "a ring", lambda i: (5000 + round(4900 * math.cos(i / 159.2)), 5000 + round(4900 * math.sin(i / 159.2)))
+    yield "a clump", lambda i: (5 + i % 32, 5 + i // 32)
+    yield "a random band", lambda i: (10 + 9 * i, rng.randrange(20, 40))
+    yield "a random scatter", lambda i: (10 + 9 * i, rng.randrange(20, 9980))
+
+
+def write_layout(spots, corner_zone=1000, min_spacing=50):
     layout = {
         "tower": {"width": SIDE, "depth": SIDE, "height": SIDE, "wall": 3, "clearance": 2},
-        "limits": {"max_area": 200_000, "max_corner_area": 90_000, "corner_zone": 1000, "min_spacing": 50},
+        "limits": {"max_area": 200_000, "max_corner_area": 90_000, "corner_zone": corner_zone, "min_spacing": min_spacing},
         "scanners": {"ports": 64},
         "ribs": [],
         "taps": [{"spot": spot, "channel": i + 1} for i, spot in enumerate(spots)],
@@ -179,3 +195,11 @@ check_long_level()
 widen_the_corner_zone()
 edit_quickly()
 check_long_level()
+
+# The widest zone and spacing take the most work.
+for name, place in arrangements():
+    print(name)
+    write_layout([{"face": "south", "across": x, "up": y} for x, y in map(place, range(1000))], SIDE, SIDE)
+    edit_quickly()
+    assert sum(int(line["area_mm2"]) for line in read_export()) == SIDE * SIDE
+    os.remove("taps.csv")
