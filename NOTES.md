@@ -38,7 +38,8 @@
 - Only a rib's center has to be inside the tower, however thick it is.
 - For `X`, a cursor that's exactly on a rib's side counts as inside it. Adding a rib that's already
   there doesn't make it the one added last.
-- About 1,000 taps must be quick.
+- Opening or editing about 1,000 taps takes a few seconds at most, however they're arranged and
+  whatever the corner zone.
 - Lengths are whole millimeters, up to 10 m. A larger one is refused as a typing mistake.
 - A form shows all that's typed or pasted, and refuses anything but digits, such as 12.5 or 1,200.
 - A cell that's equally near two taps goes to the higher one, or at one height to the left one.

@@ -239,10 +239,10 @@ disk or the terminal has stopped responding, or if the terminal that it would be
 closed. SIGKILL, or a SIGINT that follows an earlier signal, ends it at once.
 
 ## Speed
-Each edit works out every patch again. With 1,000 taps, that takes about 0.2 s on a 1 m cube and 2 s
-on a 10 m one. With 4,000 taps on the 10 m cube, it takes 17 s. Very long levels cost more: 1,000
-taps at one height on that cube take 15 s, or over 30 s if they're all on one face. A copy, or a
-group's change of channels, takes about as long as any other edit on its result.
+Each edit works out every patch again. With 1,000 taps, that takes about 0.1 s on a 1 m cube, and
+under 1 s on a 10 m one, however they're arranged and whatever the corner zone. On the 10 m cube,
+4,000 taps take 1 to 3 s, and 8,000 take 3 to 5 s. Opening a layout, a copy, or a group's change of
+channels takes about as long as any other edit on its result.
 
 ## The code
 | In src/ | What it has |

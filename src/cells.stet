@@ -69,80 +69,163 @@ pub fn owner(taps: [Tap], column: Offset, row: Offset) -> Size {
   best
 }
 
-// Returns the column, up to `limit`, before which the holder stays at least `margin` nearer than
-// the rival. The rival gains the same amount with each column, so one division says when that ends.
-fn held_until(
-  holder: Tap,
-  rival: Tap,
-  margin: Int,
+// Whether a cell goes to tap `a` and not to tap `b`, if it's between those two.
+spec fn beats(taps: [Tap], a: Int, b: Int, column: Int, row: Int) -> Bool {
+  distance(taps[a], column, row) + Int(b < a) <= distance(taps[b], column, row)
+}
+
+// Returns the column in start..=limit at which a rival that's no farther left takes over from the
+// holder. It gains the same amount with each column, so one division says when, and it never loses
+// its lead again.
+fn takeover(
+  taps: [Tap],
+  holder: Size,
+  rival: Size,
   start: Offset,
   limit: Offset,
   row: Offset,
 ) -> Offset {
-  proved require start < limit and 0 <= margin <= 1
-  proved require distance(holder, start, row) + margin <= distance(rival, start, row)
-  claim start < result <= limit
-  claim every column in start..result {
-    distance(holder, column, row) + margin <= distance(rival, column, row)
+  proved require holder < taps.size and rival < taps.size and start < limit
+  proved require taps[holder].spot.across <= taps[rival].spot.across
+  claim start <= result <= limit
+  claim if result > start {
+    every column in 0..result { beats(taps, holder, rival, column, row) }
   }
 
-  gain = 8 * (rival.spot.across - holder.spot.across)
-  lead = squared_distance(rival, start, row) - squared_distance(holder, start, row) - margin
-  end = if gain * (limit - 1 - start) > lead { start + lead / gain + 1 } else { limit }
-  prove every column in start..end {
-    distance(holder, column, row) + margin <= distance(rival, column, row)
+  claim every column in result..limit { beats(taps, rival, holder, column, row) }
+
+  gain = 8 * (taps[rival].spot.across - taps[holder].spot.across)
+  lead = squared_distance(taps[rival], start, row)
+    - squared_distance(taps[holder], start, row)
+    - Int(rival < holder)
+  end = if lead < 0 {
+    start
+  } else if gain * (limit - 1 - start) > lead {
+    start + lead / gain + 1
+  } else {
+    limit
+  }
+
+  prove if end > start {
+    every column in 0..end { beats(taps, holder, rival, column, row) }
   } by {
-    prove gain * (column - start) <= lead
+    prove every column in 0..end { gain * (column - start) <= lead }
+  }
+
+  prove every column in end..limit { beats(taps, rival, holder, column, row) } by {
+    prove gain * (column - start) > lead
   }
 
   end
 }
 
-// Returns the column at which a tap's run of cells along a row ends, given that it owns the one at
-// `start`. Going by runs saves visiting each of a large face's million cells.
-fn run_end(taps: [Tap], index: Size, start: Offset, limit: Offset, row: Offset) -> Offset {
-  proved require start < limit and owns(taps, index, start, row)
-  claim start < result <= limit
-  claim every column in start..result { owns(taps, index, column, row) }
+// The cells start..end of one row, and the index of the tap that has them. Going by runs saves
+// visiting each of a large face's million cells.
+data Run { holder: Size, start: Offset, end: Offset }
 
-  holder = taps[index]
-  var end = limit
-  for other, rival in taps {
-    // The holder beats every rival so far, all along the run. An earlier tap would win a tie.
-    invariant every passed in 0..other {
-      every column in start..end {
-        distance(holder, column, row) + Int(passed < index) <= distance(taps[passed], column, row)
+// Whether the runs cover the columns from..to, in order.
+spec fn tile(runs: [Run], from: Int, to: Int) -> Bool {
+  to == if runs.is_empty() { from } else { runs[runs.size - 1].end }
+    and every k, run in runs {
+      run.start < run.end and run.start == if k == 0 { from } else { runs[k - 1].end }
+    }
+    and every k, run in runs {
+      every j in 0..k { runs[j].end <= run.start }
+    }
+}
+
+// Whether a tap beats all of these rivals, all along the columns from..to.
+spec fn beats_all(taps: [Tap], a: Int, rivals: [Size], from: Int, to: Int, row: Int) -> Bool {
+  every column in from..to {
+    every rival in rivals { beats(taps, a, rival, column, row) }
+  }
+}
+
+// Whether each run's holder is one of these taps, and the nearest of them.
+spec fn are_shared(runs: [Run], taps: [Tap], among: [Size], row: Int) -> Bool {
+  every run in runs {
+    among.has(run.holder) and beats_all(taps, run.holder, among, run.start, run.end, row)
+  }
+}
+
+// Shares out one row's cells in the columns from..to. The taps join from left to right, so each can
+// only take cells from the right-hand end. It adds at most one run, so the time for a row goes with
+// the number of taps, wherever they are.
+fn runs_in_row(taps: [Tap], order: [Size], from: Offset, to: Offset, row: Offset) -> List<Run> {
+  proved require from <= to and not taps.is_empty() and is_left_to_right(order, taps)
+  claim tile(result, from, to)
+  claim every run in result {
+    run.holder < taps.size
+      and every column in run.start..run.end { owns(taps, run.holder, column, row) }
+  }
+
+  var runs = List<Run>()
+  for at, newcomer in order {
+    invariant tile(runs, from, if at == 0 { from } else { to })
+    invariant are_shared(runs, taps, order[..at], row)
+
+    var start = if runs.is_empty() { from } else { to }
+    while runs.pop() is some(last) {
+      invariant tile(runs, from, start) and start <= to
+      invariant are_shared(runs, taps, order[..at], row)
+      invariant beats_all(taps, newcomer, order[..at], start, to, row)
+
+      start = takeover(taps, last.holder, newcomer, last.start, last.end, row)
+      if start > last.start {
+        runs.push(Run { ..last, end: start })
+        break
       }
     }
 
-    end = held_until(holder, rival, Int(other < index), start, end, row)
+    if start < to { runs.push(Run { holder: newcomer, start, end: to }) }
   }
 
-  end
+  runs
+}
+
+// Whether this lists the index of every tap, from left to right.
+spec fn is_left_to_right(order: [Size], taps: [Tap]) -> Bool {
+  every i in 0..taps.size { order.has(i) } and every k, index in order {
+    index < taps.size and every j in 0..k { taps[order[j]].spot.across <= taps[index].spot.across }
+  }
 }
 
 // Adds one row's cells in the columns from..to to their owners' counts.
-fn count_row(edit counts: List<Int>, taps: [Tap], from: Offset, to: Offset, row: Offset) {
-  proved require counts.size == taps.size > 0 and from <= to
+fn count_row(
+  edit counts: List<Int>,
+  taps: [Tap],
+  order: [Size],
+  from: Offset,
+  to: Offset,
+  row: Offset,
+) {
+  proved require counts.size == taps.size > 0 and from <= to and is_left_to_right(order, taps)
   claim counts.size == taps.size
   claim counts.sum() == (old counts).sum() + to - from
   claim every i in 0..taps.size {
     counts[i] == (old counts)[i] + owned_in_row(taps, i, from, to, row)
   }
 
-  var start = from
-  while start < to {
-    index = owner(taps, start, row)
-    end = run_end(taps, index, start, to, row)
-    prove every i in 0..taps.size {
-      owned_in_row(taps, i, from, end, row)
-        == owned_in_row(taps, i, from, start, row) + if i == index { end - start } else { 0 }
-    } by {
-      run_is_counted(taps, i, index, from, start, end, row)
+  runs = runs_in_row(taps, order, from, to, row)
+  for at, run in runs {
+    invariant counts.size == taps.size
+    invariant counts.sum()
+      == (old counts).sum() + (if at == 0 { from } else { runs[at - 1].end }) - from
+    invariant every i in 0..taps.size {
+      counts[i]
+        == (old counts)[i]
+          + owned_in_row(taps, i, from, if at == 0 { from } else { runs[at - 1].end }, row)
     }
 
-    counts[index] += end - start
-    start = end
+    prove every i in 0..taps.size {
+      owned_in_row(taps, i, from, run.end, row)
+        == owned_in_row(taps, i, from, run.start, row)
+          + if i == run.holder { run.end - run.start } else { 0 }
+    } by {
+      run_is_counted(taps, i, run.holder, from, run.start, run.end, row)
+    }
+
+    counts[run.holder] += run.end - run.start
   }
 }
 
@@ -176,8 +259,9 @@ pub fn count(taps: [Tap], from: Offset, to: Offset, height: Offset) -> List<Int>
   // No cell is lost or counted twice.
   claim result.sum() == (to - from) * height
 
+  order = List.filled_by(taps.size, i => Size(i)).sorted_by(i => taps[i].spot.across)
   var counts = List.filled(taps.size, 0)
-  for row in 0..height { count_row(edit counts, taps, from, to, row) }
+  for row in 0..height { count_row(edit counts, taps, order, from, to, row) }
 
   counts
 }
