@@ -361,6 +361,30 @@ test "a note in the schedule is lost only after a yes" with scenarios {
   })
 }
 
+test "e asks about a schedule that a spreadsheet saved with CR endings or a byte order mark"
+    with scenarios {
+  (mark, ending) = each(("", "\r"), ("\u{feff}", "\r\n"), ("\u{feff}", "\r"))
+  question = "Replace the schedule? It has 1 line, and this layout has 2 taps."
+  on_machine(() => {
+    editor = start()
+    press(editor, "te", "Exported 1 tap")
+    resaved = mark + (read_file("taps.csv") else panic("it was exported")).replace("\r\n", ending)
+    with_notes = resaved.replace("too_close_to", "too_close_to,notes")
+    write_file("taps.csv", with_notes)
+    press(editor, "llte", "isn't a schedule")
+    expect read_file("taps.csv") == with_notes
+
+    write_file("taps.csv", resaved)
+    press(editor, "e", question)
+    press(editor, "n", "Not exported.")
+    expect read_file("taps.csv") == resaved
+    press(editor, "e", question)
+    press(editor, "y", "Exported 2 taps")
+    expect read_file("taps.csv")
+      == schedule.to_csv(Survey(layout_of([at(:south, 5, 10), at(:south, 15, 10)])))
+  })
+}
+
 test "a mistyped layout name doesn't empty the schedule" with scenarios {
   on_machine(() => {
     exported = export_two_taps()
