@@ -1,4 +1,5 @@
-import ./helpers { Sketch, at, layout_of }
+import system { FakeDisk }
+import ./helpers { Sketch, Small, at, layout_of }
 import ./layout { Plan, Scanners, usual_tower }
 
 test "the schedule has each tap's position, area, channel and flags" {
@@ -31,6 +32,52 @@ expect count_rows("header") == 0
 expect count_rows("header\r\n\r\n\n") == 0
 expect count_rows("header\r\ntap\r\n\r\n \nan unfinished note") == 3
 expect count_rows(concat(["header\n20 ", [0xb0], "C in Latin-1\n"])) == 1
+
+with Fs, Disk, FileInfo, FileControl = FakeDisk.new()
+
+const byte_order_mark = "\u{feff}"
+
+table LineEnd | bytes: Str {
+  cr          | "\r"
+  lf          | "\n"
+  cr_lf       | "\r\n"
+}
+
+fn header_line() -> Text { to_csv(Survey(Layout.new())).trim_end() }
+
+// Exports one tap, with no yes, to a file that has these contents.
+fn export_over(contents: Str) {
+  io.save("taps.csv", contents)
+  survey = Survey(layout_of([at(:south, 50, 50)]))
+  var exporter = Exporter.new(survey)
+  exporter.export(survey, "taps.csv", :own_work)
+}
+
+test "a schedule is asked about and its lines are counted, however they end, with a mark or none" (
+  lines: List<(LineEnd, Small)>,
+) {
+  var contents = each("", byte_order_mark) + header_line()
+  for (ending, length) in lines { contents.add("{ending.bytes}{" ".repeat(length % 3)}") }
+  var asked: Int? = none
+  export_over(contents) catch Unfamiliar(found) { asked = found.rows }
+  expect asked == lines.count(((_, length)) => length % 3 > 0)
+  expect io.read_text("taps.csv") == contents
+}
+
+test "a header that's changed in any other way isn't a schedule's" {
+  header = header_line()
+  at = each(0, 1, 7, header.size - 1, header.size)
+  added = each("", " ", "\t", ",", "\"", "X", "\x0c", byte_order_mark.repeat(2))
+  changed = if added.is_empty() {
+    header[..max(at - 1, 0)] + header[max(at, 1)..]
+  } else {
+    header[..at] + added + header[at..]
+  }
+
+  contents = each("", byte_order_mark) + changed + each(LineEnd.all).bytes
+  expect export_over(contents) fails NotASchedule {}
+  expect io.read_text("taps.csv") == contents
+}
 
 // The rest is a slow model of the schedule, which shares no geometry with the program.
 
