@@ -28,6 +28,7 @@
 14. A signal ends the program with the work saved or printed, however many keys are waiting.
     README.md gives the limits.
 15. `X` never removes a rib that the cursor is outside while leaving one that it's inside.
+16. A schedule that a spreadsheet has changed is replaced only after my `y`.
 
 ## Other rules
 - The tower is a plain box for now, with no setbacks, tapers or roof taps.
@@ -89,9 +90,11 @@
   opens as a layout once it's copied to a file.
 - An export is refused, with no question, if the file isn't empty and doesn't start with a
   schedule's header line, or if the file or its folder is write-protected.
-- Schedules are compared byte for byte, so `e` asks about one whose line endings were changed. A new
-  layout counts as opened with no taps.
-- The question counts the lines below the header that aren't empty. A line of spaces counts.
+- A header with a space after it has been changed, and isn't a schedule's.
+- Schedules are compared byte for byte, so `e` asks about one whose line endings were changed, or
+  that has gained a byte order mark. A new layout counts as opened with no taps.
+- The question counts the lines below the header that aren't empty. CR, LF and CR LF each end one
+  line, and a line of spaces counts.
 - While the question is up, every key but `y`, `n` and Escape does nothing, even `q`. Ctrl-C and
   signals still end the program, and leave the schedule alone.
 - If the file has been changed or deleted since the question was asked, `y` doesn't export. The next

@@ -128,7 +128,9 @@ y replace it  n leave it alone
 ```
 
 Escape also leaves it alone, and so does `y` if the file has changed since the question was asked. A
-file that doesn't start with a schedule's header line is never replaced.
+file that doesn't start with a schedule's header line is never replaced. Its lines may end in CR, LF
+or CR LF, and a UTF-8 byte order mark may come first, as a spreadsheet saves it. A header that's
+changed in any other way, such as by a column for notes, isn't a schedule's.
 
 ## What's proved
 The proofs cover the rules below, and not the keys or the screen. So throughout, it's only tested

@@ -217,13 +217,21 @@ fn Exporter.remembers(self, contents: [u8]) -> Bool {
   contents == @as_opened.bytes or (@last_exported is some(exported) and contents == exported.bytes)
 }
 
-fn first_line(contents: [u8]) -> [u8] { contents.cut('\n').0.trim_end() }
+// A spreadsheet may end its lines with CR, LF or both, and put a byte order mark before the first.
+const line_ends = ascii_set("\r\n")
+const byte_order_mark = "\u{feff}"
 
-// A note may not be UTF-8, so this goes by bytes.
+fn first_line(contents: [u8]) -> [u8] {
+  text = contents.strip_prefix(byte_order_mark) else contents
+  text[..text.find_in(line_ends) else text.size]
+}
+
+// Counts the lines that start after the first and aren't empty. A note may not be UTF-8, so this
+// goes by bytes.
 fn count_rows(schedule: [u8]) -> Int {
   var rows = 0
-  for line in (schedule.cut('\n').1 else return 0).split('\n') {
-    if line != "" and line != "\r" { rows += 1 }
+  for at in 1..schedule.size {
+    if line_ends.has(schedule[at - 1]) and not line_ends.has(schedule[at]) { rows += 1 }
   }
 
   rows

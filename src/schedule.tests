@@ -35,7 +35,7 @@ expect count_rows(concat(["header\n20 ", [0xb0], "C in Latin-1\n"])) == 1
 
 with Fs, Disk, FileInfo, FileControl = FakeDisk.new()
 
-const byte_order_mark = "\u{feff}"
+const mark = "\u{feff}"  // a byte order mark
 
 table LineEnd | bytes: Str {
   cr          | "\r"
@@ -56,7 +56,7 @@ fn export_over(contents: Str) {
 test "a schedule is asked about and its lines are counted, however they end, with a mark or none" (
   lines: List<(LineEnd, Small)>,
 ) {
-  var contents = each("", byte_order_mark) + header_line()
+  var contents = each("", mark) + header_line()
   for (ending, length) in lines { contents.add("{ending.bytes}{" ".repeat(length % 3)}") }
   var asked: Int? = none
   export_over(contents) catch Unfamiliar(found) { asked = found.rows }
@@ -67,14 +67,14 @@ test "a schedule is asked about and its lines are counted, however they end, wit
 test "a header that's changed in any other way isn't a schedule's" {
   header = header_line()
   at = each(0, 1, 7, header.size - 1, header.size)
-  added = each("", " ", "\t", ",", "\"", "X", "\x0c", byte_order_mark.repeat(2))
+  added = each("", " ", "\t", ",", "\"", "X", "\x0c", mark.repeat(2))
   changed = if added.is_empty() {
     header[..max(at - 1, 0)] + header[max(at, 1)..]
   } else {
     header[..at] + added + header[at..]
   }
 
-  contents = each("", byte_order_mark) + changed + each(LineEnd.all).bytes
+  contents = each("", mark) + changed + each(LineEnd.all).bytes
   expect export_over(contents) fails NotASchedule {}
   expect io.read_text("taps.csv") == contents
 }
