@@ -335,6 +335,20 @@ test "a row's count and its other end can be changed, but not its face" {
   expect after("rkk\x1b").state == after("").state
 }
 
+test "[ takes one from the number shown, however often ] was pressed" {
+  var desk = after("r")
+  for (key, times, holes) in [
+    ("]", 200, 91),
+    ("[", 1, 90),
+    ("[", 19, 71),
+    ("h", 10, 41),
+    ("[", 1, 40),
+  ] {
+    desk.press(key.repeat(times))
+    expect desk.screen.contains("Row of {holes} from 5, 10")
+  }
+}
+
 test "a step and its opposite leave a row straight, and a moved tap where it was" {
   (keys, spots) = each(
     (each("rkj", "r\x1b[5~\x1b[6~"), along(:south, [9, 30, 50, 70, 91], 24)),
