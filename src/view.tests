@@ -349,6 +349,25 @@ test "[ takes one from the number shown, however often ] was pressed" {
   }
 }
 
+test "whatever count a row starts with, [ and ] change the number shown by one, if they can" {
+  (across, up) = (each(0..5), each(0, 3))
+  room = 1 + max(across, up)
+  var desk = Desk.new(cube, (40, 8))
+  desk.state.row_count = each(2..8)
+  desk.press("r")
+  desk.state.cursor = at(:south, 1 + across, 2 + up)
+  shown = min(desk.state.row_count, room)
+  before = copy desk.state
+  if each(true, false) {
+    desk.press("[")
+    expect desk.screen.contains("Row of {if shown > 2 { shown - 1 } else { shown }} from")
+  } else {
+    desk.press("]")
+    expect desk.screen.contains("Row of {min(shown + 1, room)} from")
+    expect shown < room or desk.state == before
+  }
+}
+
 test "a step and its opposite leave a row straight, and a moved tap where it was" {
   (keys, spots) = each(
     (each("rkj", "r\x1b[5~\x1b[6~"), along(:south, [9, 30, 50, 70, 91], 24)),
