@@ -51,6 +51,8 @@
 - The corner limit can't be set above the usual one.
 - A flag doesn't stop a tap from being placed or exported. The export says how many are flagged.
 - A row leaves out each hole that can't be drilled, says how many it placed, and doesn't shift any.
+- `]` does nothing once a row has a hole on every millimeter, and `[` takes one from the number
+  shown, down to 2. A row that's shortened and lengthened again, with no `[`, gets its count back.
 - A step that's stopped by an edge arrives nowhere, so it doesn't line the cursor up with a row's
   first hole or a moved tap. A moved tap's screen row runs across all four faces.
 - A rib or a setup that an existing tap or rib wouldn't fit is refused. Nothing is dropped to make

@@ -279,7 +279,12 @@ pub fn App.pending_row(self) -> Row? {
   Row { first, last: @cursor, count: @row_count }
 }
 
-pub fn App.change_row_count(edit self, more: Int) { @row_count = max(@row_count + more, 2) }
+// A short row has fewer holes than its count, so this goes by the number that's shown.
+pub fn App.change_row_count(edit self, more: Int) {
+  pending = @pending_row() else return
+  wanted = pending.spots().size + more
+  if wanted <= pending.most_holes() { @row_count = max(wanted, 2) }
+}
 
 // The cursor goes back to where the row began, ready for the next level.
 pub fn App.leave_row(edit self) {

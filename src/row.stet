@@ -6,11 +6,14 @@ pub type Count = Int where it >= 2
 
 pub data Row { first: Spot, last: Spot, count: Count } where first.face == last.face
 
-// Returns the row's spots, with one at each end. Holes are on whole millimeters, so a very short
-// row has fewer than its count.
+// Holes are on whole millimeters, so only this many fit.
+pub fn Row.most_holes(self) -> Int {
+  1 + max((@last.across - @first.across).abs(), (@last.up - @first.up).abs())
+}
+
+// Returns the row's spots, with one at each end. A very short row has fewer than its count.
 pub fn Row.spots(self) -> List<Spot> {
-  reach = max((@last.across - @first.across).abs(), (@last.up - @first.up).abs())
-  gaps = min(@count - 1, reach)
+  gaps = min(@count, @most_holes()) - 1
   if gaps == 0 { return [@first] }
 
   List.filled_by(gaps + 1, i => Spot {
