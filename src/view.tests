@@ -734,6 +734,15 @@ test "a copy can go on every millimeter, and try 2,000 holes" {
     == List.filled_by(last - 19, i => ring_at(20 + i)).flat_map(level => level)
 }
 
+test "the top line and the export's message write their counts with commas" {
+  var desk = ring()
+  desk.press("wC120\t100\r")
+  expect desk.screen.contains("2,020 taps · 20 too large · 2,020 too close")
+  desk.state.report_export()
+  desk.press("")
+  expect desk.screen.contains("Exported 2,020 taps, with 2,020 flagged.")
+}
+
 // Returns what the open form's first field has.
 fn Desk.typed(self) -> Text? {
   if @state.mode is :filling(open) { open.fields[0].typed } else { none }
