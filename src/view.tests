@@ -743,6 +743,55 @@ test "the top line and the export's message write their counts with commas" {
   expect desk.screen.contains("Exported 2,020 taps, with 2,020 flagged.")
 }
 
+// Returns the screen's numbers that have four digits in a row, each with the word after it.
+// Lengths, areas and channels are written that way, so they're left out.
+fn Desk.counts_without_commas(self) -> List<Text> {
+  words = @screen.words().list()
+  var found = List<Text>()
+  for i in 1..words.size - 1 {
+    if words[i].trim_chars(ascii_set(",.")).parse_digits(10) is some(number)
+        and number >= 1000
+        and not ["mm", "mm²,", "×", "across,"].has(words[i + 1])
+        and not ["Tap", "tap", "channels", "to"].has(words[i - 1]) {
+      found.push("{words[i]} {words[i + 1]}")
+    }
+  }
+
+  found
+}
+
+test "with over 1,000 taps, no screen has a count without its comma" {
+  tower = Tower { ..cube, width: 1005, depth: 1005, height: 5 }
+  limits = Limits { max_area: 1, max_corner_area: 1, corner_zone: 0, min_spacing: 2 }
+  var desk = Desk { state: App.new(Layout.new(tower, limits)), session: ui.Session.new((120, 12)) }
+  var found = List<Text>()
+  for (keys, message) in [
+    ("g2\t2\rtr{"]".repeat(997)}", "Row of"),
+    ("\r", "The rest were on"),
+    ("uur\r", "Placed"),
+    ("w", "Level 2:"),
+    ("m3\r", "Moved"),
+    ("wc2\r", "Connected"),
+    ("wC2\r", "Copied"),
+    ("uwC4\r", "First left out"),
+    ("wwwCa", "it would try"),
+    ("\x1b", "too close"),
+    ("wx", "Removed"),
+    ("u", "too large"),
+  ] {
+    desk.press(keys)
+    expect desk.screen.contains(message)
+    found.append(desk.counts_without_commas())
+  }
+
+  // main brings up these two.
+  desk.state.report_export()
+  desk.state.mode = :asking_to_replace(Unfamiliar { contents: Frozen.of([]), rows: 1000 })
+  desk.press("")
+  expect desk.screen.contains("Exported") and desk.screen.contains("Replace")
+  expect Set.of(found + desk.counts_without_commas()).keys() == []
+}
+
 // Returns what the open form's first field has.
 fn Desk.typed(self) -> Text? {
   if @state.mode is :filling(open) { open.fields[0].typed } else { none }
