@@ -42,6 +42,8 @@
 - Opening or editing about 1,000 taps takes a few seconds at most, however they're arranged and
   whatever the corner zone.
 - Lengths are whole millimeters, up to 10 m. A larger one is refused as a typing mistake.
+- Every count of taps or holes on the screen has its comma, as in 2,020. Lengths, areas and channels
+  don't.
 - A form shows all that's typed or pasted, and refuses anything but digits, such as 12.5 or 1,200.
 - A cell that's equally near two taps goes to the higher one, or at one height to the left one.
 - Cells over a rib belong to a patch like any others. A face with no taps has no patches or flags.

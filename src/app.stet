@@ -257,7 +257,7 @@ pub fn App.report_export(edit self) {
   @notice = if flagged == 0 {
     :done("{exported}.")
   } else {
-    :problem("{exported}, with {flagged} flagged.")
+    :problem("{exported}, with {flagged.with_commas()} flagged.")
   }
 }
 
@@ -302,7 +302,8 @@ pub fn App.place_row(edit self) {
   @attempt((edit draft) => {
     placed = pending.place_on(edit draft)
     if placed == spots.size { return "Placed {placed.with_noun("tap", "taps")}." }
-    "Placed {placed} of {spots.size} taps. The rest were on a rib, an edge or another tap."
+    "Placed {placed.with_commas()} of {spots.size.with_commas()} taps. "
+      + "The rest were on a rib, an edge or another tap."
   })
 
   @leave_row()

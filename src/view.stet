@@ -50,7 +50,8 @@ pub fn show(edit state: App) {
   ui.canvas((edit frame) => drawing.draw(edit frame, state))
   ui.label(cursor_line(state))
   if state.pending_row() is some(pending) {
-    ui.label("Row of {pending.spots().size} from {pending.first.across}, {pending.first.up}")
+    holes = pending.spots().size.with_commas()
+    ui.label("Row of {holes} from {pending.first.across}, {pending.first.up}")
     ui.label("Move the cursor to set its other end. A hole marked × will be left out.")
   } else if state.selected_group() is some(chosen) {
     count = chosen.taps_in(state.survey.layout).size
@@ -165,9 +166,15 @@ fn heading(state: App) -> List<Run> {
   [
     Run { text: "{tower.width} × {tower.depth} × {tower.height} mm", style: Style { bold: true } },
     Run { text: " · {patches.size.with_noun("tap", "taps")} · " },
-    Run { text: "{too_large} too large", style: if too_large > 0 { alarm } else { Style {} } },
+    Run {
+      text: "{too_large.with_commas()} too large",
+      style: if too_large > 0 { alarm } else { Style {} },
+    },
     Run { text: " · " },
-    Run { text: "{crowded} too close", style: if crowded > 0 { caution } else { Style {} } },
+    Run {
+      text: "{crowded.with_commas()} too close",
+      style: if crowded > 0 { caution } else { Style {} },
+    },
     Run { text: " · {state.sheet().scale} mm/column", style: Style { dim: true } },
   ]
 }
