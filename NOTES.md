@@ -1,9 +1,7 @@
 # Notes
 
 ## Open questions about the spec
-- The ticket for `c` on a group doesn't say what happens if a tap outside the group has one of the
-  run's channels. The whole run is refused, since sharing, swapping or skipping that channel would
-  break rule 3 or 13. Should there be a way to push the other taps along?
+None.
 
 ## Rules that must always hold
 1. Every wall cell of a tapped face belongs to the nearest tap on that same face, so no patch wraps
@@ -66,7 +64,8 @@
   doesn't.
 - Selecting, moving, copying, connecting or removing a group leaves the cursor where it is.
 - A group's run of channels may include those that the group has now. If other taps have some of it,
-  the refusal names the lowest.
+  the whole run is refused, and the refusal names the lowest. They're never pushed along, since that
+  would replug tubes that I didn't select.
 - The highest channel is 9,223,372,036,854,775,807. A run that would go past it is refused.
 - A group's move that's refused names the first tap in the schedule's order that can't go there, and
   why. A place that's off the face counts as too near its edge.
