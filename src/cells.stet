@@ -106,12 +106,6 @@ fn takeover(
     limit
   }
 
-  prove if end > start {
-    every column in 0..end { beats(taps, holder, rival, column, row) }
-  } by {
-    prove every column in 0..end { gain * (column - start) <= lead }
-  }
-
   prove every column in end..limit { beats(taps, rival, holder, column, row) } by {
     prove gain * (column - start) > lead
   }
@@ -148,6 +142,13 @@ spec fn are_shared(runs: [Run], taps: [Tap], among: [Size], row: Int) -> Bool {
   }
 }
 
+// Whether this lists the index of every tap, from left to right.
+spec fn is_left_to_right(order: [Size], taps: [Tap]) -> Bool {
+  every i in 0..taps.size { order.has(i) } and every k, index in order {
+    index < taps.size and every j in 0..k { taps[order[j]].spot.across <= taps[index].spot.across }
+  }
+}
+
 // Shares out one row's cells in the columns from..to. The taps join from left to right, so each can
 // only take cells from the right-hand end. It adds at most one run, so the time for a row goes with
 // the number of taps, wherever they are.
@@ -161,6 +162,7 @@ fn runs_in_row(taps: [Tap], order: [Size], from: Offset, to: Offset, row: Offset
 
   var runs = List<Run>()
   for at, newcomer in order {
+    // Once a tap has joined, the runs cover the row as if no other were still to come.
     invariant tile(runs, from, if at == 0 { from } else { to })
     invariant are_shared(runs, taps, order[..at], row)
 
@@ -183,13 +185,6 @@ fn runs_in_row(taps: [Tap], order: [Size], from: Offset, to: Offset, row: Offset
   runs
 }
 
-// Whether this lists the index of every tap, from left to right.
-spec fn is_left_to_right(order: [Size], taps: [Tap]) -> Bool {
-  every i in 0..taps.size { order.has(i) } and every k, index in order {
-    index < taps.size and every j in 0..k { taps[order[j]].spot.across <= taps[index].spot.across }
-  }
-}
-
 // Adds one row's cells in the columns from..to to their owners' counts.
 fn count_row(
   edit counts: List<Int>,
@@ -208,7 +203,6 @@ fn count_row(
 
   runs = runs_in_row(taps, order, from, to, row)
   for at, run in runs {
-    invariant counts.size == taps.size
     invariant counts.sum()
       == (old counts).sum() + (if at == 0 { from } else { runs[at - 1].end }) - from
     invariant every i in 0..taps.size {
