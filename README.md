@@ -224,8 +224,8 @@ written, and that one with a missing setting is refused.
 
 It's only tested that the layout on the screen is the one that's saved, exported or printed, that
 it's saved as you work, that the top line warns when it isn't, that an export never takes the
-layout's own name, and that a kill, a power cut, a failing disk or another editor leaves a whole
-file.
+layout's own name, that a signal ends with the work saved or printed, and that a kill, a power cut,
+a failing disk or another editor leaves a whole file.
 
 Two things aren't noticed. Another program's write is lost if it comes in the instant before a save
 or an export replaces the file. And `e` exports what's on the screen, with no warning if the
