@@ -400,12 +400,13 @@ table Motion   | keys: Str | is_step: Bool {
 test "a step onto the screen's row or column of a row's start or a moved tap lines up with it" (
   face: Face,
   from: (Small, Small),
+  zoom: Quarter,
   seed: u8,
 ) {
   var rng = random.new(seed)
   origin = at(face, 2 + from.0, 2 + 3 * from.1)
   var desk = Desk.new(Tower { ..cube, width: 19, depth: 23, height: 52 }, (40, 8))
-  (desk.state.cursor, desk.state.zoom) = (origin, each(0..4))
+  (desk.state.cursor, desk.state.zoom) = (origin, zoom)
   desk.press(each("r", "R", "tm"))
   for _ in 0..60 {
     motion = Motion.all[rng.below(Motion.all.size)]
