@@ -13,10 +13,10 @@ test "a cell that's as near to two taps goes to the earlier one" {
   expect count(taps_at([(7, 1), (2, 1)]), 0, 9, 2) == [10, 8]
 }
 
-// On a face this small, ties are common.
-type Small = Int where 0 <= it <= 12
+// A distance across or up a 12 mm square. On a face this small, ties are common.
+type OnSquare = Int where 0 <= it <= 12
 
-test "counting by runs agrees with measuring from every cell" (points: List<(Small, Small)>) {
+test "counting by runs agrees with measuring from every cell" (points: List<(OnSquare, OnSquare)>) {
   if points.is_empty() { return }
   var expected = List.filled(points.size, 0)
   for row in 0..12 {

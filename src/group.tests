@@ -1,4 +1,4 @@
-import ./helpers { at, layout_of }
+import ./helpers { at, channels, layout_of }
 
 // Works out the exact place as a fraction, and then tries every millimeter for the nearest.
 fn plain_refit(across: Int, from: Int, to: Int, zone: Int) -> Int? {
@@ -49,8 +49,6 @@ fn two_levels() -> Layout {
 }
 
 const low_level = Group.line(:level(10))
-
-fn channels(layout: Layout) -> List<Int> { layout.taps.map(tap => Int(tap.channel)) }
 
 test "a group's run of channels can include one that a later tap of its own has" {
   var layout = two_levels()

@@ -5,6 +5,12 @@ import ./tower { Face, Offset, Spot, Tower }
 
 pub fn at(face: Face, across: Offset, up: Offset) -> Spot { Spot { face, across, up } }
 
+pub fn along(face: Face, distances: [Offset], up: Offset) -> List<Spot> {
+  distances.map(across => at(face, across, up))
+}
+
+pub const cube = Tower { width: 16, depth: 16, height: 16, wall: 1, clearance: 1 }
+
 // The taps get their channels in this order.
 pub fn layout_of(
   spots: [Spot],
@@ -16,6 +22,10 @@ pub fn layout_of(
   result
 }
 
+// Returns the taps' channels, in the schedule's order.
+pub fn channels(layout: Layout) -> List<Int> { layout.taps.map(tap => Int(tap.channel)) }
+
+pub type Quarter = Int where 0 <= it <= 3
 pub type Small = Int where 0 <= it <= 15
 type Thickness = Int where 1 <= it <= 2
 

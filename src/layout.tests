@@ -1,6 +1,4 @@
-import ./helpers { Sketch, Small, at, layout_of }
-
-fn channels(layout: Layout) -> List<Int> { layout.taps.map(tap => Int(tap.channel)) }
+import ./helpers { Sketch, Small, at, channels, layout_of }
 
 test "taps are listed face by face, from the top down and from left to right" {
   spots = [at(:west, 10, 90), at(:south, 50, 10), at(:south, 20, 10), at(:south, 70, 30)]

@@ -1,31 +1,9 @@
-// A Session runs the view with no terminal.
 import random
-import ./helpers { Sketch, Small, at, layout_of }
+import ./desk { Desk, after, ring, ring_at }
+import ./helpers { Quarter, Sketch, Small, along, at, cube, layout_of }
 import ./layout { Layout, Limits, Plan, Tap, usual_tower }
 import ./rib { Rib }
-import ./schedule
 import ./tower { Face, Offset, Spot, Tower }
-
-// The editor, and the terminal that it's on.
-type Desk { state: App, session: ui.Session, screen: Text = "" }
-
-fn Desk.new(tower: Tower = usual_tower, size: (Int, Int) = (80, 24)) -> Desk {
-  var desk = Desk { state: App.new(Layout.new(tower)), session: ui.Session.new(size) }
-  desk.press("")
-  desk
-}
-
-fn Desk.press(edit self, keys: Str) {
-  @session.send_keys(keys)
-  frame = @session.render((edit provider) => with ui.View = edit provider { show(edit @state) })
-  @screen = frame.text()
-}
-
-fn after(keys: Str) -> Desk {
-  var desk = Desk.new()
-  desk.press(keys)
-  desk
-}
 
 test "the four faces are unfolded side by side" {
   lines = after("--").screen.lines().map(line => "{line.trim_end()}")
@@ -92,9 +70,8 @@ test "two taps that meet inside a corner are both flagged, at opposite ends of t
 }
 
 test "the top line counts the taps and flags that the schedule lists" (sketch: Sketch) {
-  var desk = Desk { state: App.new(sketch.layout()), session: ui.Session.new((80, 24)) }
-  desk.press("")
-  rows = schedule.to_csv(desk.state.survey).lines()[1..].map(line => "{line}")
+  desk = Desk.showing(App.new(sketch.layout()))
+  rows = desk.schedule_lines()
   too_large = rows.count(row => row.split(',').get(12) == "true")
   too_close = rows.count(row => not row.ends_with(","))
   taps = rows.size.with_noun("tap", "taps")
@@ -295,8 +272,7 @@ test "at any zoom, X removes the ribs near the cursor in the order that a plain 
     zoom: zoom % 6,
   }
 
-  var desk = Desk { state, session: ui.Session.new((100, 8)) }
-  desk.press("")
+  var desk = Desk.showing(state, (100, 8))
   while rib_to_remove(desk.state) is some(rib) {
     expect desk.screen.contains(" up · {rib.name()} is {rib.thickness} mm thick")
     left = desk.layout().ribs.filter(other => other != rib)
@@ -410,11 +386,7 @@ test "a step onto the screen's row or column of a row's start or a moved tap lin
   desk.press(each("r", "R", "tm"))
   for _ in 0..60 {
     motion = Motion.all[rng.below(Motion.all.size)]
-    var browser = Desk {
-      state: App { ..desk.state, mode: :browsing },
-      session: ui.Session.new((40, 8)),
-    }
-
+    var browser = Desk.showing(App { ..desk.state, mode: :browsing }, (40, 8))
     browser.press(motion.keys)
     (was, sheet) = (desk.state.cursor, desk.state.sheet())
     var expected = copy browser.state.cursor
@@ -494,33 +466,6 @@ test "w complains on a face with no taps" {
   expect desk.screen.contains("There's no tap on this face.") and desk.state.mode is :browsing
 }
 
-// Five taps on each face, 20 up, with the cursor on tap 1.
-fn ring() -> Desk { after("s114\t76\t457\rf150\rf300\rg9\t20\rr\rwwwCa") }
-
-fn Desk.layout(self) -> Layout { @state.survey.layout }
-
-// Returns where the taps on these channels are.
-fn Desk.spots(self, first: Int, last: Int) -> List<Spot> {
-  @state.survey.layout.taps
-    .filter(tap => first <= tap.channel <= last)
-    .sorted_by(tap => tap.channel)
-    .map(tap => tap.spot)
-}
-
-fn along(face: Face, distances: [Offset], up: Offset) -> List<Spot> {
-  distances.map(across => at(face, across, up))
-}
-
-fn ring_at(up: Offset) -> List<Spot> {
-  Face.all.flat_map(face => {
-    along(
-      face,
-      if face is :south | :north { [9, 33, 57, 81, 105] } else { [9, 24, 38, 52, 67] },
-      up,
-    )
-  })
-}
-
 test "C and a copy a face to the three others" {
   desk = ring()
   expect desk.screen.contains("Copied 15 taps.") and desk.state.mode is :browsing
@@ -555,7 +500,7 @@ test "the question lists the other faces, and w then means west" {
 test "a face's copy of over 2,000 holes is refused, and one face can be chosen instead" {
   spots = List.filled_by(667, i => at(:south, 5 + i % 23, 5 + i / 23))
   tower = Tower { ..usual_tower, width: 40, depth: 40, height: 40 }
-  var desk = Desk { state: App.new(layout_of(spots, tower)), session: ui.Session.new((80, 24)) }
+  var desk = Desk.showing(App.new(layout_of(spots, tower)))
   desk.press("wwwCa")
   expect desk.screen.contains("it would try 2,001 holes, and the most is 2,000.")
   expect desk.layout().taps.size == 667 and desk.state.past.is_empty()
@@ -595,11 +540,6 @@ test "a face that's removed and copied again has its old channels" {
   expect desk.state.mode is :copying_face(:south) and desk.layout().taps.size == 15
   desk.press("e")
   expect desk.screen.contains("Copied 5 taps.") and desk.layout() == ring().layout()
-}
-
-// Returns what the open form complains of. The screen wraps it.
-fn Desk.problem(self) -> Text? {
-  if @state.mode is :filling(open) { open.problem } else { none }
 }
 
 test "a level moves whole, or else the form names the first tap that can't" {
@@ -764,7 +704,7 @@ fn Desk.counts_without_commas(self) -> List<Text> {
 test "with over 1,000 taps, no screen has a count without its comma" {
   tower = Tower { ..cube, width: 1005, depth: 1005, height: 5 }
   limits = Limits { max_area: 1, max_corner_area: 1, corner_zone: 0, min_spacing: 2 }
-  var desk = Desk { state: App.new(Layout.new(tower, limits)), session: ui.Session.new((120, 12)) }
+  var desk = Desk.showing(App.new(Layout.new(tower, limits)), (120, 12))
   var found = List<Text>()
   for (keys, message) in [
     ("g2\t2\rtr{"]".repeat(997)}", "Row of"),
@@ -791,15 +731,6 @@ test "with over 1,000 taps, no screen has a count without its comma" {
   desk.press("")
   expect desk.screen.contains("Exported") and desk.screen.contains("Replace")
   expect Set.of(found + desk.counts_without_commas()).keys() == []
-}
-
-// Returns what the open form's first field has.
-fn Desk.typed(self) -> Text? {
-  if @state.mode is :filling(open) { open.fields[0].typed } else { none }
-}
-
-fn Desk.schedule_lines(self) -> List<Text> {
-  schedule.to_csv(@state.survey).lines()[1..].map(line => "{line}")
 }
 
 test "c gives a level its channels, frees its old ones, and is one step of undo" {
@@ -898,24 +829,15 @@ test "only the keys that are listed act on a group, and Escape ends it at any po
   (opening_keys, acting, listed) = each(
     (
       each("w", "ww", "www"),
-      "wxmCc",
+      "w x m C c \x1b[3~",
       "w next  x remove  delete remove  m move  shift+c copy  c channels  escape cancel",
     ),
-    ("wwwC", "enwa", "e east  n north  w west  a all three"),
+    ("wwwC", "e n w a", "e east  n north  w west  a all three"),
     (each("wm", "wwm", "wC", "wwC", "wc", "wwc", "wwwc"), "", "enter apply"),
   )
   var desk = after("t{opening_keys}")
   expect desk.screen.contains(listed) and desk.screen.contains("escape cancel")
-  before = copy desk.state
-  if before.mode is not :filling(_) {
-    others: List<Text> = ["\r", "\t", "\x7f", "\x1b[A", "\x1b[5~", "\x1b[Z", "\x1b[200~x\x1b[201~"]
-    for keys in others + List.filled_by(95, i => "{Char(u8(' ' + i))}") {
-      if acting.contains(keys) { continue }
-      desk.press(keys)
-      expect desk.state == before and not desk.session.has_quit()
-    }
-  }
-
+  if desk.state.mode is not :filling(_) { desk.expect_only_keys(acting) }
   desk.press("\x1b")
   expect desk.state == App { ..after("t").state, notice: none }
 }
@@ -944,15 +866,8 @@ test "the question about a schedule and its keys fit an 80 by 24 screen" {
 
 test "only y, n and Escape do anything while the question is up" {
   var desk = asked_about(3)
-  before = App { ..desk.state, notice: none }
-  others: List<Text> = [
-    "\r", "\n", "\t", "\x7f", "\x19", "\x1b[A", "\x1b[3~", "\x1b[200~y\x1b[201~",
-  ]
-  for keys in others + List.filled_by(95, i => "{Char(u8(' ' + i))}") {
-    if keys == "y" or keys == "n" { continue }
-    desk.press(keys)
-    expect App { ..desk.state, notice: none } == before and not desk.session.has_quit()
-  }
+  before = copy desk.state
+  desk.expect_only_keys("y n")
 
   answer = each("y", "n", "\x1b")
   desk.press(answer)
@@ -992,7 +907,6 @@ test "whatever is typed, the cursor stays on the wall and the patches cover each
 }
 
 // With so few places, the steps often meet each other's taps and ribs.
-type Quarter = Int where 0 <= it <= 3
 data Place { face: Face, column: Quarter, row: Quarter }
 
 fn Place.spot(self) -> Spot {
@@ -1062,8 +976,6 @@ fn Desk.take_step(edit self, step: Step) {
 
 // A plain model of the editor, for a 16 mm cube whose walls and ribs are 1 mm thick. It makes each
 // edit without looking, and then keeps it only if the whole plan is still allowed.
-const cube = Tower { width: 16, depth: 16, height: 16, wall: 1, clearance: 1 }
-
 fn is_allowed(plan: Plan) -> Bool {
   gap = plan.tower.clearance
   plan.taps.all(tap => {
@@ -1246,7 +1158,7 @@ test "new channels for any group leave every patch and flag as it was" (
   reach: Reach,
   first: u8,
 ) {
-  var desk = Desk { state: App.new(sketch.layout()), session: ui.Session.new((80, 24)) }
+  var desk = Desk.showing(App.new(sketch.layout()))
   before = desk.state.survey.patches()
   desk.state.cursor = before.first()?.tap.spot else return
   desk.press("{reach.keys}c{first}\r")
