@@ -677,3 +677,44 @@ test "the terminal is put back after q, and after SIGTERM"
   _ = main()
   expect Terminal.mode is :normal and Signals.exit_signal == :term
 }
+
+// Returns one column of the exported schedule, counting from 0.
+fn exported_column(index: Size) -> List<Text> {
+  exported = read_file("taps.csv") else panic("it was exported")
+  exported.lines()[1..].map(line => "{line.split(',').list()[index]}")
+}
+
+test "mirrored taps can get different areas, and q leaves an earlier export as it is"
+    with scenarios {
+  on_machine(() => {
+    editor = start()
+    press(editor, "s\t\t36\rr\re", "Exported 5 taps, with 1 flagged.")
+    expect exported_column(9) == ["612", "792", "792", "828", "576"]
+    expect exported_column(12) == ["true", "false", "false", "false", "false"]
+    exported = read_file("taps.csv")
+    expect finish(editor, "xq") == 0 and saved_taps() == 4 and read_file("taps.csv") == exported
+  })
+}
+
+test "a hand-edited file's taps are put in order and its repeated rib counts once" with scenarios {
+  by_hand = """
+    \{"tower": \{"width": 100, "depth": 70, "height": 400, "wall": 3, "clearance": 2},
+     "limits": \{"max_area": 1200, "max_corner_area": 600, "corner_zone": 10, "min_spacing": 8},
+     "scanners": \{"ports": 64},
+     "ribs": [\{"course": "floor", "center": 200, "thickness": 3},
+              \{"course": "floor", "center": 200, "thickness": 3}],
+     "taps": [\{"spot": \{"face": "east", "across": 20, "up": 100}, "channel": 7},
+              \{"spot": \{"face": "south", "across": 50, "up": 100}, "channel": 3},
+              \{"spot": \{"face": "south", "across": 50, "up": 300}, "channel": 9}]}
+    """
+  on_machine(() => {
+    write_file("tower.json", by_hand)
+    expect finish(start(), "eq") == 0 and read_file("tower.json") == by_hand
+    expect exported_column(0) == ["9", "3", "7"]
+    expect exported_column(9) == ["20000", "20000", "28000"]
+
+    editor = start()
+    press(editor, "g50\t200\rX", "Removed the floor rib at 200 up.")
+    press(editor, "X", "There's no rib under the cursor.")
+  })
+}

@@ -1,6 +1,6 @@
 import random
 import ./desk { Desk, after, ring, ring_at }
-import ./helpers { Quarter, Sketch, Small, along, at, cube, layout_of }
+import ./helpers { Quarter, Sketch, Small, along, at, channels, cube, layout_of }
 import ./layout { Layout, Limits, Plan, Tap, usual_tower }
 import ./rib { Rib }
 import ./tower { Face, Offset, Spot, Tower }
@@ -1167,5 +1167,75 @@ test "new channels for any group leave every patch and flag as it was" (
     was = before[i]
     expect patch.tap.spot == was.tap.spot and patch.crowded_by?.spot == was.crowded_by?.spot
     expect patch.area == was.area and patch.max_area == was.max_area
+  }
+}
+
+test "a row's taps take the lowest free channels in turn, and one u removes them all" {
+  var desk = after("r\rg28\t10\rxg72\t10\rx")
+  expect channels(desk.layout()) == [1, 3, 5]
+  desk.press("v70\rg90\t100\r")
+  before = desk.layout()
+  desk.press("r\r")
+  expect desk.screen.contains("Placed 4 of 5 taps. The rest were on a rib, an edge or another tap.")
+  expect desk.layout().taps[..4].map(tap => tap.spot) == along(:south, [10, 30, 50, 90], 100)
+  expect channels(desk.layout()) == [7, 6, 4, 2, 1, 3, 5]
+  desk.press("u")
+  expect desk.layout() == before
+}
+
+test "a row's count comes back when it's lengthened again, and is kept for the next row" {
+  var desk = after("r]]]]]")
+  expect desk.screen.contains("Row of 10 from 5, 10")
+  desk.press("h".repeat(17))
+  expect desk.screen.contains("Row of 6 from 5, 10")
+  desk.press("l".repeat(17))
+  expect desk.screen.contains("Row of 10 from 5, 10")
+  desk.press("\r")
+  expect desk.screen.contains("Placed 10 taps.")
+  desk.press("kkkr")
+  expect desk.screen.contains("Row of 10 from 5, 40")
+}
+
+test "a rib that's entered again isn't the one added last, and leaves nothing to undo" {
+  var desk = after("v50\t7\rf100\rg50\t100\r")
+  expect desk.screen.contains("the floor rib at 100 up is 7 mm thick")
+  desk.press("v\rX")
+  expect desk.screen.contains("Removed the floor rib at 100 up.")
+  desk.press("uuu")
+  expect desk.layout().ribs == [] and not desk.screen.contains("nothing to undo")
+  desk.press("u")
+  expect desk.screen.contains("There's nothing to undo.")
+}
+
+test "the zoom is fitted again when the tower changes, but not when a limit does" {
+  var desk = Desk.new()
+  for (keys, height, scale) in [
+    ("", 400, 5),
+    ("=", 400, 2),
+    ("s\t\t\t\t\t2000\r", 400, 2),
+    ("s\t\t500\r", 500, 5),
+    ("+", 500, 2),
+    ("u", 400, 5),
+  ] {
+    desk.press(keys)
+    top = desk.screen.lines()[0].trim_end()
+    expect top.starts_with("100 × 70 × {height} mm") and top.ends_with(" {scale} mm/column")
+  }
+}
+
+test "the tap that the keys act on can be hidden by one that shares its character" {
+  var desk = after("g50\t96\rtg50\t104\rt")
+  expect desk.screen.count("●") == 1 and not desk.screen.contains("◉")
+  expect desk.screen.contains("\nTap 2 (port 1:2) at 50, 104 · 30000 mm²")
+  desk.press("+")
+  from_the_top = desk.screen.char_list().filter(glyph => glyph is '◉' | '●')
+  expect from_the_top == ['◉', '●']
+}
+
+test "q or another ? closes the help, and doesn't quit" {
+  var desk = Desk.new()
+  for (key, is_open) in [("?", true), ("q", false), ("?", true), ("?", false)] {
+    desk.press(key)
+    expect desk.screen.contains("Keys and marks") == is_open and not desk.session.has_quit()
   }
 }
