@@ -1,4 +1,4 @@
-// The state of the editor, and what the technician can do to it. There are no ports here.
+// The state of the editor, and what the technician can do to it. It does no input or output.
 import ./form { Form, Invalid }
 import ./group { Group }
 import ./layout { Channel, Layout, Refusal, Scanners, Tap }
@@ -110,12 +110,12 @@ pub fn App.turn_to(edit self, face: Face) {
 // A row stays on the face where it began.
 fn App.can_reach(self, face: Face) -> Bool { face == @cursor.face or @mode is not :laying_row(_) }
 
-pub fn App.zoom_out(edit self, steps: Int) {
-  @zoom = (@zoom + steps).clamp(0, sheet.scales.size - 1)
-}
+pub fn App.zoom_in(edit self) { @zoom = max(@zoom - 1, 0) }
 
-// The tap that the keys act on.
-pub fn App.selected(self) -> Tap? {
+pub fn App.zoom_out(edit self) { @zoom = min(@zoom + 1, sheet.scales.size - 1) }
+
+// The tap that the keys act on: the one that's being moved, or else the nearest on this face.
+pub fn App.active_tap(self) -> Tap? {
   if @mode is :moving(tap) { tap } else { @survey.layout.tap_near(@cursor) }
 }
 
@@ -137,7 +137,7 @@ fn App.apply<E>(edit self, change: fn(edit Layout) -> Text fails E) {
 
   @past.push(Frozen.of(@survey.layout))
   @undone.clear()
-  @show(draft)
+  @set_layout(draft)
 }
 
 spec fn is_pushed(stack: [Frozen<Layout>], rest: [Frozen<Layout>], top: Layout) -> Bool {
@@ -154,7 +154,7 @@ pub fn App.undo(edit self) {
 
   earlier = @past.pop() else return @complain("There's nothing to undo.")
   @undone.push(Frozen.of(@survey.layout))
-  @show(earlier)
+  @set_layout(earlier)
 }
 
 pub fn App.redo(edit self) {
@@ -167,10 +167,10 @@ pub fn App.redo(edit self) {
 
   later = @undone.pop() else return @complain("There's nothing to redo.")
   @past.push(Frozen.of(@survey.layout))
-  @show(later)
+  @set_layout(later)
 }
 
-fn App.show(edit self, layout: Layout) {
+fn App.set_layout(edit self, layout: Layout) {
   is_same_tower = layout.tower == @survey.layout.tower
   @survey = Survey(layout)
   if is_same_tower { return }
@@ -191,7 +191,7 @@ pub fn App.place_tap(edit self) {
 }
 
 pub fn App.remove_tap(edit self) {
-  tap = @selected() else return @complain(no_tap_here)
+  tap = @active_tap() else return @complain(no_tap_here)
   @attempt((edit draft) => {
     draft.remove(tap.channel)
     "Removed tap {tap.channel}."
@@ -199,7 +199,7 @@ pub fn App.remove_tap(edit self) {
 }
 
 pub fn App.pick_up(edit self) {
-  tap = @selected() else return @complain(no_tap_here)
+  tap = @active_tap() else return @complain(no_tap_here)
   (@mode, @cursor) = (:moving(tap), tap.spot)
 }
 
@@ -218,7 +218,7 @@ pub fn App.put_down(edit self) {
 }
 
 pub fn App.begin_channel(edit self) {
-  tap = @selected() else return @complain(no_tap_here)
+  tap = @active_tap() else return @complain(no_tap_here)
   @mode = :filling(form.new_channel(tap))
 }
 
@@ -229,11 +229,11 @@ pub fn App.renumber(edit self) {
   })
 }
 
-// Goes on from the selected tap in reading order, and then from the start.
+// Goes on from the active tap in reading order, and then from the start.
 pub fn App.go_to_flagged(edit self) {
   patches = @survey.patches()
-  selected = @selected()
-  start = patches.find_where(patch => patch.tap == selected).map(at => at + 1) else 0
+  active = @active_tap()
+  start = patches.find_where(patch => patch.tap == active).map(at => at + 1) else 0
   next = patches[start..].first_where(patch => patch.is_flagged())
     else patches.first_where(patch => patch.is_flagged())
   if next is some(patch) { @cursor = patch.tap.spot } else { @notice = :done("No tap is flagged.") }
@@ -309,7 +309,7 @@ pub fn App.place_row(edit self) {
   @leave_row()
 }
 
-// The group that the keys act on.
+// The group that `w` has selected.
 pub fn App.selected_group(self) -> Group? {
   match @mode {
     :selecting(chosen) => chosen
@@ -321,7 +321,7 @@ pub fn App.selected_group(self) -> Group? {
 
 // Goes from the nearest tap's level to its column, to its face, and round again.
 pub fn App.select_next_group(edit self) {
-  tap = @selected() else return @complain(no_tap_here)
+  tap = @active_tap() else return @complain(no_tap_here)
   @mode = :selecting(match @mode {
     :selecting(:line(:level(_))) => :line(:column(tap.spot.face, tap.spot.across))
     :selecting(:line(:column(_, _))) => :face(tap.spot.face)

@@ -19,8 +19,8 @@ const faint = Style { dim: true }
 // without color.
 const cool_shades: List<u8> = [24, 23, 60, 25, 29, 61, 30]
 const hot_shades: List<u8> = [88, 124, 52]
-const selected_cool_shade: u8 = 32
-const selected_hot_shade: u8 = 160
+const active_cool_shade: u8 = 32
+const active_hot_shade: u8 = 160
 
 // The part of the sheet that's on the screen, in the sheet's columns and rows.
 data Window { sheet: Sheet, left: Int, bottom: Int, columns: Int, rows: Int }
@@ -65,13 +65,13 @@ pub fn draw(edit frame: Frame, state: App) {
   window = Window.around(state.sheet(), state.cursor, frame)
   draw_heights(edit frame, window)
   draw_outline(edit frame, window, state.survey.layout.limits.corner_zone)
-  selected = state.selected()
+  active = state.active_tap()
   for face in Face.all {
     draw_name(edit frame, window, face, face == state.cursor.face)
-    draw_wall(edit frame, window, face, state.survey, selected)
+    draw_wall(edit frame, window, face, state.survey, active)
   }
 
-  draw_taps(edit frame, window, state, selected)
+  draw_taps(edit frame, window, state, active)
   if state.pending_row() is some(pending) {
     draw_proposed(edit frame, window, state, pending.spots())
   }
@@ -98,19 +98,19 @@ fn draw_proposed(edit frame: Frame, window: Window, state: App, spots: [Spot]) {
   }
 }
 
-fn shade(patch: Patch, selected: Tap?) -> Color {
+fn shade(patch: Patch, active: Tap?) -> Color {
   (usual, lit) = if patch.is_too_large() {
-    (hot_shades[patch.tap.channel % hot_shades.size], selected_hot_shade)
+    (hot_shades[patch.tap.channel % hot_shades.size], active_hot_shade)
   } else {
-    (cool_shades[patch.tap.channel % cool_shades.size], selected_cool_shade)
+    (cool_shades[patch.tap.channel % cool_shades.size], active_cool_shade)
   }
 
-  :numbered(if patch.tap == selected { lit } else { usual })
+  :numbered(if patch.tap == active { lit } else { usual })
 }
 
 // Each character shows the patch of the cell in its middle, and any rib behind it. It has a line at
 // its right or below it where the next character shows another patch.
-fn draw_wall(edit frame: Frame, window: Window, face: Face, survey: Survey, selected: Tap?) {
+fn draw_wall(edit frame: Frame, window: Window, face: Face, survey: Survey, active: Tap?) {
   (from, to) = window.columns_of(face)
   if from >= to { return }
 
@@ -136,7 +136,7 @@ fn draw_wall(edit frame: Frame, window: Window, face: Face, survey: Survey, sele
       var glyph: Str = " ", style = outline
       if owners.get(i) is some(owner) {
         glyph = fill(patches[owner], has_edge: owners.get(i + 1) is some(other) and other != owner)
-        style.background = shade(patches[owner], selected)
+        style.background = shade(patches[owner], active)
         style.underline = below.get(i) is some(other) and other != owner
       }
 
@@ -163,7 +163,7 @@ fn rib_glyph(sheet: Sheet, ribs: [Rib], spot: Spot) -> Str? {
 }
 
 // The cursor is a cross, or else lights up the tap that it's on.
-fn draw_taps(edit frame: Frame, window: Window, state: App, selected: Tap?) {
+fn draw_taps(edit frame: Frame, window: Window, state: App, active: Tap?) {
   cursor = window.sheet.place_of(state.cursor)
   window.put(edit frame, cursor, "+", Style { reverse: true, bold: true })
 
@@ -177,8 +177,8 @@ fn draw_taps(edit frame: Frame, window: Window, state: App, selected: Tap?) {
     (glyph, style) = if patch.is_crowded() {
       (if marked.has(place) { "‼" } else { "!" }, crowded)
     } else {
-      plain = Style { color: :numbered(231), background: shade(patch, selected) }
-      (if marked.has(place) { "◆" } else if patch.tap == selected { "◉" } else { "●" }, plain)
+      plain = Style { color: :numbered(231), background: shade(patch, active) }
+      (if marked.has(place) { "◆" } else if patch.tap == active { "◉" } else { "●" }, plain)
     }
 
     window.put(edit frame, place, glyph, Style { ..style, reverse: place == cursor })

@@ -11,8 +11,8 @@ pub type Channel = Int where it >= 1
 pub data Scanners { ports: Int } where ports >= 1
 
 // Returns the scanner and the port that a channel is, both counted from 1.
-pub fn Scanners.socket_of(self, channel: Channel) -> (Int, Int) {
-  // The channel can be worked out from its socket, so no two channels have the same one.
+pub fn Scanners.scanner_and_port(self, channel: Channel) -> (Int, Int) {
+  // The channel can be worked out from the pair, so no two channels have the same one.
   claim (result.0 - 1) * @ports + result.1 == channel and 1 <= result.1 <= @ports and result.0 >= 1
 
   ((channel - 1) / @ports + 1, (channel - 1) % @ports + 1)
@@ -20,8 +20,8 @@ pub fn Scanners.socket_of(self, channel: Channel) -> (Int, Int) {
 
 // Returns a channel's scanner and port as the screen shows them, such as 2:36.
 pub fn Scanners.port_name(self, channel: Channel) -> Text {
-  (scanner, socket) = @socket_of(channel)
-  "{scanner}:{socket}"
+  (scanner, port) = @scanner_and_port(channel)
+  "{scanner}:{port}"
 }
 
 pub data Tap { spot: Spot, channel: Channel }

@@ -82,9 +82,9 @@ test "a tower can't be made too short for its ribs" {
   }) fails :rib_outside(_)
 }
 
-expect Scanners { ports: 16 }.socket_of(1) == (1, 1)
-expect Scanners { ports: 16 }.socket_of(16) == (1, 16)
-expect Scanners { ports: 16 }.socket_of(17) == (2, 1)
+expect Scanners { ports: 16 }.scanner_and_port(1) == (1, 1)
+expect Scanners { ports: 16 }.scanner_and_port(16) == (1, 16)
+expect Scanners { ports: 16 }.scanner_and_port(17) == (2, 1)
 
 test "a tap can take a free channel, or keep its own, but not take another's" {
   var layout = layout_of([at(:south, 10, 10), at(:south, 20, 10)])

@@ -302,7 +302,7 @@ test "e exports the schedule, and replaces it the next time" with scenarios {
 }
 
 test "a group's new channel is saved and exported, even if it's the highest" with scenarios {
-  (channel, socket, line_start) = each(
+  (channel, port, line_start) = each(
     (100, "2:36", "100,2,36,south,9,20,"),
     // The CSV writer marks a number that a spreadsheet would round.
     (
@@ -318,7 +318,7 @@ test "a group's new channel is saved and exported, even if it's the highest" wit
     expect saved_plan()
       == Plan { ..ring, taps: [Tap { spot: at(:south, 9, 20), channel }] + ring.taps[1..] }
     expect (read_file("taps.csv") else "").lines()[1].starts_with(line_start)
-    press(start(), "", "Tap {channel} (port {socket}) at 9, 20")
+    press(start(), "", "Tap {channel} (port {port}) at 9, 20")
   })
 }
 

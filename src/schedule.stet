@@ -8,11 +8,11 @@ import ./spacing
 import ./survey { Patch, Survey, area_to_cover, cells_of }
 import ./tower { Face, Spot, Tower }
 
-// One tap. The model's coordinates are those of the hole's outer end.
-data Line {
+// What the schedule says of one tap. The model's coordinates are those of the hole's outer end.
+data Record {
   channel: Int,
   scanner: Int,
-  socket: Int,
+  port: Int,
   face: Face,
   from_left_mm: Int,
   from_base_mm: Int,
@@ -26,10 +26,10 @@ data Line {
   too_close_to: Channel?,
 }
 
-Line is csv.Csv { socket as "port" }
+Record is csv.Csv
 
-// Whether both of a line's positions are this spot, on the outside of the tower.
-spec fn Line.drills_at(self, spot: Spot, tower: Tower) -> Bool {
+// Whether both of a record's positions are this spot, on the outside of the tower.
+spec fn Record.drills_at(self, spot: Spot, tower: Tower) -> Bool {
   @face == spot.face
     and @from_left_mm == spot.across
     and @from_base_mm == spot.up
@@ -42,16 +42,16 @@ spec fn Line.drills_at(self, spot: Spot, tower: Tower) -> Bool {
     }
 }
 
-// Whether a line has this channel, and names a port that exists and that carries it.
-spec fn Line.connects_to(self, channel: Channel, ports: Int) -> Bool {
+// Whether a record has this channel, and names a port that exists and that carries it.
+spec fn Record.connects_to(self, channel: Channel, ports: Int) -> Bool {
   @channel == channel
     and @scanner >= 1
-    and 1 <= @socket <= ports
-    and (@scanner - 1) * ports + @socket == channel
+    and 1 <= @port <= ports
+    and (@scanner - 1) * ports + @port == channel
 }
 
-// Whether a line has the area of this tap's patch, its limit and its flags.
-spec fn Line.rates(self, tap: Tap, layout: Layout) -> Bool {
+// Whether a record has the area of this tap's patch, its limit and its flags.
+spec fn Record.rates(self, tap: Tap, layout: Layout) -> Bool {
   (limits, width) = (layout.limits, layout.tower.face_width(tap.spot.face))
   strip = min(limits.corner_zone, width)
   @area_mm2 == cells_of(layout, tap, 0, width)
@@ -67,23 +67,23 @@ spec fn Line.rates(self, tap: Tap, layout: Layout) -> Bool {
     }
 }
 
-spec fn Line.is_true_of(self, tap: Tap, layout: Layout) -> Bool {
+spec fn Record.is_true_of(self, tap: Tap, layout: Layout) -> Bool {
   @drills_at(tap.spot, layout.tower)
     and @connects_to(tap.channel, layout.scanners.ports)
     and @rates(tap, layout)
 }
 
-fn line_for(survey: Survey, patch: Patch) -> Line {
+fn record_for(survey: Survey, patch: Patch) -> Record {
   proved require patch.is_true_of(survey.layout)
   claim result.is_true_of(patch.tap, survey.layout)
 
   spot = patch.tap.spot
-  (scanner, socket) = survey.layout.scanners.socket_of(patch.tap.channel)
+  (scanner, port) = survey.layout.scanners.scanner_and_port(patch.tap.channel)
   point = survey.layout.tower.point_at(spot, 0)
-  Line {
+  Record {
     channel: patch.tap.channel,
     scanner,
-    socket,
+    port,
     face: spot.face,
     from_left_mm: spot.across,
     from_base_mm: spot.up,
@@ -99,40 +99,40 @@ fn line_for(survey: Survey, patch: Patch) -> Line {
 }
 
 // The taps are in reading order, so that each face can be drilled from the top down.
-fn lines(survey: Survey) -> List<Line> {
+fn records(survey: Survey) -> List<Record> {
   spec laid_out = survey.layout
   claim result.size == laid_out.taps.size
-  claim every i, line in result { line.is_true_of(laid_out.taps[i], laid_out) }
+  claim every i, record in result { record.is_true_of(laid_out.taps[i], laid_out) }
 
   // The areas that are listed for a tapped face add up exactly to its area.
   claim every face: Face {
-    result.sum(line => if line.face == face { line.area_mm2 } else { 0 })
+    result.sum(record => if record.face == face { record.area_mm2 } else { 0 })
       == area_to_cover(laid_out, face)
   }
 
   // Whoever follows the schedule never drills one point twice, or plugs two tubes into one port.
-  claim every j, line in result {
+  claim every j, record in result {
     every earlier in result[..j] {
-      (line.x_mm, line.y_mm, line.z_mm) != (earlier.x_mm, earlier.y_mm, earlier.z_mm)
-        and (line.scanner, line.socket) != (earlier.scanner, earlier.socket)
+      (record.x_mm, record.y_mm, record.z_mm) != (earlier.x_mm, earlier.y_mm, earlier.z_mm)
+        and (record.scanner, record.port) != (earlier.scanner, earlier.port)
     }
   }
 
-  survey.patches().map(patch => line_for(survey, patch))
+  survey.patches().map(patch => record_for(survey, patch))
 }
 
 pub fn to_csv(survey: Survey) -> Text {
-  // Each of those lines is written once, in turn.
-  claim before csv.Writer.write_record<Line>(_, line) {
-    line == lines(survey)[csv.Writer.write_record<Line>.calls.size]
+  // Each of those records is written once, in turn.
+  claim before csv.Writer.write_record<Record>(_, record) {
+    record == records(survey)[csv.Writer.write_record<Record>.calls.size]
   }
 
-  claim csv.Writer.write_record<Line>.calls.size == survey.layout.taps.size
+  claim csv.Writer.write_record<Record>.calls.size == survey.layout.taps.size
 
   var writer = csv.Writer.for_people(',')
-  writer.write_header<Line>()
-  for line in lines(survey) {
-    writer.write_record(line) catch _ { panic("a line has only numbers and names") }
+  writer.write_header<Record>()
+  for record in records(survey) {
+    writer.write_record(record) catch _ { panic("a record has only numbers and names") }
   }
 
   writer.take_text()
@@ -141,9 +141,9 @@ pub fn to_csv(survey: Survey) -> Text {
 // What the technician lets an export replace: this run's own work, or exactly these contents.
 pub type Consent = own_work | contents(Frozen<List<u8>>)
 
-// A schedule that isn't this run's own work, so it's replaced only after a yes. `rows` counts the
+// A schedule that isn't this run's own work, so it's replaced only after a yes. `lines` counts the
 // lines below its header that aren't empty.
-pub data Unfamiliar { contents: Frozen<List<u8>>, rows: Int }
+pub data Unfamiliar { contents: Frozen<List<u8>>, lines: Int }
 
 pub data NotASchedule {}
 pub data ChangedSinceAsked {}
@@ -205,7 +205,7 @@ pub fn Exporter.export(edit self, survey: Survey, path: Path, consent: Consent) 
     if first_line(contents) != first_line(schedule) { fail NotASchedule {} }
     if consent is :own_work and contents != schedule.bytes and not @remembers(contents) {
       plain_file.check_writable(path)  // There's no point in asking if a yes would be refused.
-      fail Unfamiliar { contents: Frozen.of(contents), rows: count_rows(contents) }
+      fail Unfamiliar { contents: Frozen.of(contents), lines: count_lines(contents) }
     }
   }
 
@@ -228,11 +228,11 @@ fn first_line(contents: [u8]) -> [u8] {
 
 // Counts the lines that start after the first and aren't empty. A note may not be UTF-8, so this
 // goes by bytes.
-fn count_rows(schedule: [u8]) -> Int {
-  var rows = 0
+fn count_lines(schedule: [u8]) -> Int {
+  var lines = 0
   for at in 1..schedule.size {
-    if line_ends.has(schedule[at - 1]) and not line_ends.has(schedule[at]) { rows += 1 }
+    if line_ends.has(schedule[at - 1]) and not line_ends.has(schedule[at]) { lines += 1 }
   }
 
-  rows
+  lines
 }

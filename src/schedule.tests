@@ -28,10 +28,10 @@ test "a layout with no taps has just the header" {
   expect to_csv(Survey(Layout.new())).lines().size == 1
 }
 
-expect count_rows("header") == 0
-expect count_rows("header\r\n\r\n\n") == 0
-expect count_rows("header\r\ntap\r\n\r\n \nan unfinished note") == 3
-expect count_rows(concat(["header\n20 ", [0xb0], "C in Latin-1\n"])) == 1
+expect count_lines("header") == 0
+expect count_lines("header\r\n\r\n\n") == 0
+expect count_lines("header\r\ntap\r\n\r\n \nan unfinished note") == 3
+expect count_lines(concat(["header\n20 ", [0xb0], "C in Latin-1\n"])) == 1
 
 with Fs, Disk, FileInfo, FileControl = FakeDisk.new()
 
@@ -59,7 +59,7 @@ test "a schedule is asked about and its lines are counted, however they end, wit
   var contents = each("", mark) + header_line()
   for (ending, length) in lines { contents.add("{ending.bytes}{" ".repeat(length % 3)}") }
   var asked: Int? = none
-  export_over(contents) catch Unfamiliar(found) { asked = found.rows }
+  export_over(contents) catch Unfamiliar(found) { asked = found.lines }
   expect asked == lines.count(((_, length)) => length % 3 > 0)
   expect io.read_text("taps.csv") == contents
 }
@@ -125,9 +125,9 @@ fn model_lines(layout: Layout) -> List<Text> {
   (tower, limits) = (layout.tower, layout.limits)
   taps = layout.taps.sorted_by(tap => (Int(tap.spot.face), -tap.spot.up, tap.spot.across))
   taps.map(tap => {
-    var scanner = 1, socket = Int(tap.channel)
-    while socket > layout.scanners.ports {
-      (scanner, socket) = (scanner + 1, socket - layout.scanners.ports)
+    var scanner = 1, port = Int(tap.channel)
+    while port > layout.scanners.ports {
+      (scanner, port) = (scanner + 1, port - layout.scanners.ports)
     }
 
     ((x, y, z), width) = walk_to(tap.spot, tower, 0)
@@ -138,7 +138,7 @@ fn model_lines(layout: Layout) -> List<Text> {
       .filter(other => other != tap and gap_inside(tap, other, tower) < F64(limits.min_spacing))
       .min_by(other => gap_inside(tap, other, tower))
       .map(other => "{other.channel}")
-    "{tap.channel},{scanner},{socket},{tap.spot.face.name},{tap.spot.across},{tap.spot.up},"
+    "{tap.channel},{scanner},{port},{tap.spot.face.name},{tap.spot.across},{tap.spot.up},"
       + "{x},{y},{z},{columns.size},{limit},{is_corner},{columns.size > limit},{crowder else ""}"
   })
 }

@@ -190,13 +190,13 @@ fn cursor_line(state: App) -> Text {
 }
 
 fn tap_line(state: App) -> List<Run> {
-  tap = state.selected() else return [Run { text: "This face has no taps." }]
+  tap = state.active_tap() else return [Run { text: "This face has no taps." }]
   patch = state.survey.patch_of(tap)
-  socket = state.survey.layout.scanners.port_name(tap.channel)
+  port = state.survey.layout.scanners.port_name(tap.channel)
   verdict = if patch.is_too_large() { "over" } else { "within" }
   limit = if patch.is_near_corner { "corner limit" } else { "limit" }
   [
-    Run { text: "Tap {tap.channel} (port {socket}) at {tap.spot.across}, {tap.spot.up} · " },
+    Run { text: "Tap {tap.channel} (port {port}) at {tap.spot.across}, {tap.spot.up} · " },
     Run {
       text: "{patch.area} mm², {verdict} the {limit} of {patch.max_area}",
       style: if patch.is_too_large() { alarm } else { Style {} },
@@ -205,7 +205,7 @@ fn tap_line(state: App) -> List<Run> {
 }
 
 fn crowding_line(state: App) -> Text {
-  tap = state.selected() else return ""
+  tap = state.active_tap() else return ""
   other = state.survey.patch_of(tap).crowded_by else return ""
   layout = state.survey.layout
   gap = spacing.gap_text(layout.tower, tap.spot, other.spot)
@@ -214,7 +214,7 @@ fn crowding_line(state: App) -> Text {
 }
 
 fn replace_question(state: App, found: Unfamiliar) -> Text {
-  lines = found.rows.with_noun("line", "lines")
+  lines = found.lines.with_noun("line", "lines")
   taps = state.survey.layout.taps.size.with_noun("tap", "taps")
   "Replace the schedule? It has {lines}, and this layout has {taps}."
 }
@@ -244,8 +244,8 @@ fn cursor_keys(edit state: App) {
   if ui.is_pressed(:page_down) { state.step_up(-rows_per_page) }
   if ui.is_pressed(:tab) { state.turn_to(state.cursor.face.next) }
   if ui.is_pressed(:tab, mods: :shift) { state.turn_to(state.cursor.face.previous) }
-  if ui.is_pressed(:char('+')) or ui.is_pressed(:char('=')) { state.zoom_out(-1) }
-  if ui.is_pressed(:char('-')) { state.zoom_out(1) }
+  if ui.is_pressed(:char('+')) or ui.is_pressed(:char('=')) { state.zoom_in() }
+  if ui.is_pressed(:char('-')) { state.zoom_out() }
 }
 
 fn help_dialog(edit state: App) {

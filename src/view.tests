@@ -25,6 +25,11 @@ test "the sheet scrolls to follow the cursor" {
   expect after("++h").screen.contains("South, 4 across")
 }
 
+test "the zoom stops at the closest and the farthest" {
+  expect after("+".repeat(12) + "-").screen.contains(" 2 mm/column")
+  expect after("-".repeat(12) + "+").screen.contains(" 500 mm/column")
+}
+
 test "any tower can be drawn on any screen" (tower: Tower, columns: u8, rows: u8, zoom: u8) {
   var desk = Desk.new(tower, (Int(columns), Int(rows) / 4))
   desk.state.zoom = zoom % 10
@@ -71,10 +76,10 @@ test "two taps that meet inside a corner are both flagged, at opposite ends of t
 
 test "the top line counts the taps and flags that the schedule lists" (sketch: Sketch) {
   desk = Desk.showing(App.new(sketch.layout()))
-  rows = desk.schedule_lines()
-  too_large = rows.count(row => row.split(',').get(12) == "true")
-  too_close = rows.count(row => not row.ends_with(","))
-  taps = rows.size.with_noun("tap", "taps")
+  lines = desk.schedule_lines()
+  too_large = lines.count(line => line.split(',').get(12) == "true")
+  too_close = lines.count(line => not line.ends_with(","))
+  taps = lines.size.with_noun("tap", "taps")
   expect desk.screen.lines()[0]
     .contains(" · {taps} · {too_large} too large · {too_close} too close")
 }
@@ -615,7 +620,7 @@ test "the README's first channels put three of those levels on each scanner" {
 
   layout = desk.layout()
   expect layout.taps.all(
-    tap => layout.scanners.socket_of(tap.channel).0 == 1 + tap.spot.up / (3 * 34)
+    tap => layout.scanners.scanner_and_port(tap.channel).0 == 1 + tap.spot.up / (3 * 34)
   )
 }
 
@@ -727,7 +732,7 @@ test "with over 1,000 taps, no screen has a count without its comma" {
 
   // main brings up these two.
   desk.state.report_export()
-  desk.state.mode = :asking_to_replace(Unfamiliar { contents: Frozen.of([]), rows: 1000 })
+  desk.state.mode = :asking_to_replace(Unfamiliar { contents: Frozen.of([]), lines: 1000 })
   desk.press("")
   expect desk.screen.contains("Exported") and desk.screen.contains("Replace")
   expect Set.of(found + desk.counts_without_commas()).keys() == []
@@ -850,16 +855,16 @@ test "the help and the line of keys fit an 80 by 24 screen" {
 }
 
 // An editor with one tap, which has found a schedule with this many lines.
-fn asked_about(rows: Int) -> Desk {
+fn asked_about(lines: Int) -> Desk {
   var desk = after("tll")
-  desk.state.mode = :asking_to_replace(Unfamiliar { contents: Frozen.of(copy "old".bytes), rows })
+  desk.state.mode = :asking_to_replace(Unfamiliar { contents: Frozen.of(copy "old".bytes), lines })
   desk.press("")
   desk
 }
 
 test "the question about a schedule and its keys fit an 80 by 24 screen" {
-  (rows, lines) = each((0, "0 lines"), (1, "1 line"), (1_000_000, "1,000,000 lines"))
-  screen = asked_about(rows).screen
+  (count, lines) = each((0, "0 lines"), (1, "1 line"), (1_000_000, "1,000,000 lines"))
+  screen = asked_about(count).screen
   expect screen.contains("Replace the schedule? It has {lines}, and this layout has 1 tap.")
   expect screen.contains("y replace it") and screen.contains("n leave it alone")
 }
