@@ -166,7 +166,7 @@ for the drill and the tube when you set them.
 - Removing the rib at the cursor never takes one that the cursor is outside while leaving one that
   it's inside, and always takes one if a rib would stop a hole there. The rest of that choice is
   only tested.
-- A new tap takes the lowest free channel. For a row's taps, that's only tested.
+- A new tap takes the lowest free channel, and so do a row's taps.
 - A row gets a tap at each of its spots that can be drilled, and nowhere else. Where its spots fall
   is only tested.
 - Undo brings back the layout from before an edit, and redo the one from after it.

@@ -300,7 +300,7 @@ pub fn App.place_row(edit self) {
   }
 
   @attempt((edit draft) => {
-    placed = pending.place_on(edit draft)
+    placed = spots.size - draft.place_all(spots).size
     if placed == spots.size { return "Placed {placed.with_noun("tap", "taps")}." }
     "Placed {placed.with_commas()} of {spots.size.with_commas()} taps. "
       + "The rest were on a rib, an edge or another tap."

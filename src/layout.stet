@@ -304,8 +304,8 @@ spec fn Layout.unusable(self, spots: [Spot]) -> [Spot] {
   @unusable(earlier) + if @obstacle_at(last) is not none or earlier.has(last) { [last] } else { [] }
 }
 
-// Places a tap at each spot in turn, and returns the spots that were left out. It's `place` in a
-// loop, but doesn't search all the channels again for each tap.
+// Places a row's or a copy's taps, each in turn, and returns the spots that were left out. It's
+// `place` in a loop, but doesn't search all the channels again for each tap.
 pub fn Layout.place_all(edit self, spots: [Spot]) -> List<Spot> {
   spec before = old self
   claim succeeds and result == before.unusable(spots)

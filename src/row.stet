@@ -1,5 +1,4 @@
 // Taps that are spread evenly along a straight line on one face.
-import ./layout { Layout }
 import ./tower { Offset, Spot }
 
 pub type Count = Int where it >= 2
@@ -32,28 +31,4 @@ pub fn between(from: Offset, to: Offset, step: Int, steps: Int) -> Offset {
 
   (near, far, part) = if 2 * step <= steps { (from, to, step) } else { (to, from, steps - step) }
   near + (far - near).sign() * ((2 * (far - near).abs() * part + steps) / (2 * steps))
-}
-
-// Places a tap at each of the row's spots that can be drilled, and returns how many that was.
-pub fn Row.place_on(self, edit layout: Layout) -> Int {
-  spec before = old layout
-  claim succeeds and layout.taps.size == before.taps.size + result
-  claim layout.differs_only_in_taps(before) and every tap in before.taps { layout.taps.has(tap) }
-
-  // No hole is shifted to make it fit, and none that fits is left out.
-  claim every tap in layout.taps { before.taps.has(tap) or @spots().has(tap.spot) }
-  claim every spot in @spots() {
-    if before.obstacle_at(spot) is none {
-      any tap in layout.taps { tap.spot == spot }
-    }
-  }
-
-  var placed = 0
-  for spot in @spots() {
-    if layout.obstacle_at(spot) is not none { continue }
-    _ = layout.place(spot)
-    placed += 1
-  }
-
-  placed
 }

@@ -1,4 +1,4 @@
-import ./helpers { at, layout_of }
+import ./helpers { along, at, layout_of }
 import ./rib { Rib }
 
 fn level(from: Offset, to: Offset, count: Count) -> Row {
@@ -33,6 +33,6 @@ test "a row runs from end to end, with no spot twice and none over half a millim
 test "a row leaves out the spots at an edge, on a rib or on a tap" {
   var layout = layout_of([at(:south, 26, 50)])
   layout.add_rib(Rib { course: :upright(:south), center: 50, thickness: 4 })
-  expect level(2, 98, 5).place_on(edit layout) == 1
+  expect layout.place_all(level(2, 98, 5).spots()) == along(:south, [2, 26, 50, 98], 50)
   expect layout.taps.map(tap => Int(tap.spot.across)) == [26, 74]
 }
