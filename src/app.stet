@@ -1,6 +1,6 @@
 // The state of the editor, and what the technician can do to it. It does no input or output.
 import ./form { Form, Invalid }
-import ./group { Group }
+import ./group { Copied, Group }
 import ./layout { Channel, Layout, Refusal, Scanners, Tap }
 import ./rib { Course, Rib }
 import ./row { Row }
@@ -179,8 +179,11 @@ fn App.set_layout(edit self, layout: Layout) {
   @go_near(@cursor.face, @cursor.across, @cursor.up)
 }
 
+// Makes an edit and goes back to browsing. If it's refused, this says why and stays in the same
+// mode, so that it can be tried another way.
 fn App.attempt(edit self, change: fn(edit Layout) -> Text fails Refusal) {
-  @apply(change) catch refusal { @complain(explain(refusal)) }
+  @apply(change) catch refusal { return @complain(explain(refusal)) }
+  @mode = :browsing
 }
 
 fn explain(refusal: Refusal) -> Text { "Can't do that: {refusal.message()}." }
@@ -207,14 +210,10 @@ pub fn App.pick_up(edit self) {
 pub fn App.put_down(edit self) {
   :moving(tap) = @mode else return
   moved = Tap { ..tap, spot: @cursor }
-  @apply((edit draft) => {
+  @attempt((edit draft) => {
     draft.change(tap.channel, moved)
     "Moved tap {tap.channel}."
-  }) catch refusal {
-    return @complain(explain(refusal))
-  }
-
-  @mode = :browsing
+  })
 }
 
 pub fn App.begin_channel(edit self) {
@@ -286,12 +285,12 @@ pub fn App.change_row_count(edit self, more: Int) {
   if wanted <= pending.most_holes() { @row_count = max(wanted, 2) }
 }
 
-// The cursor goes back to where the row began, ready for the next level.
-pub fn App.leave_row(edit self) {
+pub fn App.cancel_row(edit self) {
   if @mode is :laying_row(first) { @cursor = first }
   @mode = :browsing
 }
 
+// The cursor goes back to where the row began, ready for the next level.
 pub fn App.place_row(edit self) {
   pending = @pending_row() else return
   spots = pending.spots()
@@ -306,7 +305,7 @@ pub fn App.place_row(edit self) {
       + "The rest were on a rib, an edge or another tap."
   })
 
-  @leave_row()
+  @cursor = pending.first
 }
 
 // The group that `w` has selected.
@@ -334,7 +333,6 @@ pub fn App.remove_group(edit self) {
   @attempt(
     (edit draft) => "Removed {chosen.remove_from(edit draft).size.with_noun("tap", "taps")}."
   )
-  @mode = :browsing
 }
 
 pub fn App.begin_group_move(edit self) {
@@ -357,13 +355,14 @@ pub fn App.begin_group_copy(edit self) {
 pub fn App.copy_face_to(edit self, faces: [Face]) {
   :copying_face(original) = @mode else return
   targets = faces.map(face => Group.face(face))
-  @apply(
-    (edit draft) => Group.face(original).copy_to(targets, edit draft).message()
-  ) catch refusal {
-    return @complain(explain(refusal))
-  }
+  @attempt((edit draft) => copied_message(Group.face(original).copy_to(targets, edit draft)))
+}
 
-  @mode = :browsing
+fn copied_message(copied: Copied) -> Text {
+  taps = copied.tried.with_noun("tap", "taps")
+  first = copied.left_out.first() else return "Copied {taps}."
+  "Copied {(copied.tried - copied.left_out.size).with_commas()} of {taps}. "
+    + "First left out: {first.face.name}, {first.across} across, {first.up} up."
 }
 
 pub fn App.begin_group_channels(edit self) {
@@ -486,7 +485,7 @@ fn App.carry_out(edit self, filled: Form) {
     }
     :copy_line(line) => {
       targets = filled.copies(line, tower)
-      @apply((edit draft) => Group.line(line).copy_to(targets, edit draft).message())
+      @apply((edit draft) => copied_message(Group.line(line).copy_to(targets, edit draft)))
     }
     :connect_group(chosen) => {
       first = filled.first_channel()

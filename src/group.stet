@@ -349,10 +349,3 @@ pub fn Group.copy_to(self, targets: [Group], edit layout: Layout) -> Copied {
   spots = holes_for(originals, targets, layout)
   Copied { tried, left_out: layout.place_all(spots) }
 }
-
-pub fn Copied.message(self) -> Text {
-  taps = @tried.with_noun("tap", "taps")
-  first = @left_out.first() else return "Copied {taps}."
-  "Copied {(@tried - @left_out.size).with_commas()} of {taps}. "
-    + "First left out: {first.face.name}, {first.across} across, {first.up} up."
-}

@@ -116,7 +116,7 @@ fn row_keys(edit state: App) {
   if ui.is_pressed(:char('['), help: "fewer") { state.change_row_count(-1) }
   if ui.is_pressed(:char(']'), help: "more") { state.change_row_count(1) }
   if ui.is_pressed(:enter, help: "place the row") { state.place_row() }
-  if ui.is_pressed(:escape, help: "cancel") { state.leave_row() }
+  if ui.is_pressed(:escape, help: "cancel") { state.cancel_row() }
 }
 
 fn moving_keys(edit state: App) {
