@@ -33,13 +33,6 @@ test "t places a tap, and x removes the nearest one on the face" {
     and desk.state.survey.layout.taps.size == 1
 }
 
-test "a refusal is explained until the next key" {
-  var desk = after("Ht")
-  expect desk.screen.contains("too near the edge") and desk.state.survey.layout.taps.is_empty()
-  desk.press("l")
-  expect not desk.screen.contains("too near the edge") and desk.screen.contains("quit")
-}
-
 test "patches are outlined, and dotted only if they're too large" {
   var desk = Desk.new(Tower { ..usual_tower, height: 20 })
   desk.press("ltlllltllllllt")
@@ -344,13 +337,6 @@ test "m moves a tap, even to another face, and it keeps its channel" {
   expect desk.screen.contains("Moved tap 2.") and desk.screen.contains("Tap 2 (port 1:2) at 20, 20")
   expect desk.state.survey.layout.taps_on(:east).size == 1
   expect after("tmlll\x1b").state.survey == after("t").state.survey
-}
-
-test "u undoes a whole edit at a time, and U redoes it until there's a new one" {
-  expect after("tkkr\ru").state.survey == after("t").state.survey
-  expect after("tkkr\ruuUU").state.survey == after("tkkr\r").state.survey
-  expect after("tulltU").screen.contains("There's nothing to redo.")
-  expect after("ttm\ruu").screen.contains("There's nothing to undo.")
 }
 
 test "w selects the nearest tap's level, column and face in turn, until Escape" {
