@@ -1,5 +1,5 @@
 // The state of the editor, and what the technician can do to it. It does no input or output.
-part app/cursor, app/history
+part app/cursor, app/history, app/taps, app/rows
 
 import ./form { Form, Invalid }
 import ./group { Copied, Group }
@@ -13,8 +13,6 @@ import ./tower { Face, Spot }
 
 // The columns that an 80-column terminal has for the faces.
 const usual_columns = 74
-
-const no_tap_here = "There's no tap on this face."
 
 // What came of the last key, to show until the next one.
 pub type Notice = done(Text) | problem(Text)
@@ -56,51 +54,6 @@ pub fn App.new(take layout: Layout) -> App {
   App { survey: Survey(layout), cursor, zoom }
 }
 
-// The tap that the keys act on: the one that's being moved, or else the nearest on this face.
-pub fn App.active_tap(self) -> Tap? {
-  if @mode is :moving(tap) { tap } else { @survey.layout.tap_near(@cursor) }
-}
-
-pub fn App.place_tap(edit self) {
-  spot = @cursor
-  @attempt((edit draft) => "Placed tap {draft.place(spot)}.")
-}
-
-pub fn App.remove_tap(edit self) {
-  tap = @active_tap() else return @complain(no_tap_here)
-  @attempt((edit draft) => {
-    draft.remove(tap.channel)
-    "Removed tap {tap.channel}."
-  })
-}
-
-pub fn App.pick_up(edit self) {
-  tap = @active_tap() else return @complain(no_tap_here)
-  (@mode, @cursor) = (:moving(tap), tap.spot)
-}
-
-// If the tap can't go here, it's still being moved.
-pub fn App.put_down(edit self) {
-  :moving(tap) = @mode else return
-  moved = Tap { ..tap, spot: @cursor }
-  @attempt((edit draft) => {
-    draft.change(tap.channel, moved)
-    "Moved tap {tap.channel}."
-  })
-}
-
-pub fn App.begin_channel(edit self) {
-  tap = @active_tap() else return @complain(no_tap_here)
-  @mode = :filling(form.new_channel(tap))
-}
-
-pub fn App.renumber(edit self) {
-  @attempt((edit draft) => {
-    draft.renumber()
-    "Renumbered the channels face by face, from the top down."
-  })
-}
-
 pub fn App.agree_to_replace(edit self) {
   :asking_to_replace(found) = @mode else return
   @wanted_export = :contents(found.contents)
@@ -124,52 +77,6 @@ pub fn App.report_export(edit self) {
 }
 
 pub fn App.complain(edit self, problem: Str) { @notice = :problem(problem) }
-
-// The row's other end starts opposite the cursor, since most rows are centered on their face.
-pub fn App.begin_row(edit self, is_upright: Bool) {
-  tower = @survey.layout.tower
-  @mode = :laying_row(@cursor)
-  if is_upright {
-    @cursor.up = tower.height - @cursor.up
-  } else {
-    @cursor.across = tower.face_width(@cursor.face) - @cursor.across
-  }
-}
-
-pub fn App.pending_row(self) -> Row? {
-  :laying_row(first) = @mode else return none
-  Row { first, last: @cursor, count: @row_count }
-}
-
-// A short row has fewer holes than its count, so this goes by the number that's shown.
-pub fn App.change_row_count(edit self, more: Int) {
-  pending = @pending_row() else return
-  wanted = pending.spots().size + more
-  if wanted <= pending.most_holes() { @row_count = max(wanted, 2) }
-}
-
-pub fn App.cancel_row(edit self) {
-  if @mode is :laying_row(first) { @cursor = first }
-  @mode = :browsing
-}
-
-// The cursor goes back to where the row began, ready for the next level.
-pub fn App.place_row(edit self) {
-  pending = @pending_row() else return
-  spots = pending.spots()
-  if spots.all(spot => @survey.layout.obstacle_at(spot) is not none) {
-    return @complain("None of the row's holes can be drilled.")
-  }
-
-  @attempt((edit draft) => {
-    placed = spots.size - draft.place_all(spots).size
-    if placed == spots.size { return "Placed {placed.with_noun("tap", "taps")}." }
-    "Placed {placed.with_commas()} of {spots.size.with_commas()} taps. "
-      + "The rest were on a rib, an edge or another tap."
-  })
-
-  @cursor = pending.first
-}
 
 // The group that `w` has selected.
 pub fn App.selected_group(self) -> Group? {
@@ -328,13 +235,7 @@ fn App.carry_out(edit self, filled: Form) {
         "Changed the setup."
       })
     }
-    :channel(tap) => {
-      channel = filled.channel()
-      @apply((edit draft) => {
-        draft.change(tap.channel, Tap { ..tap, channel })
-        "Tap {tap.channel} is now tap {channel}."
-      })
-    }
+    :channel(tap) => @change_channel(tap, filled.channel())
     :rib(course) => {
       rib = filled.rib(course, tower)
       @apply((edit draft) => {

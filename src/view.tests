@@ -1,5 +1,5 @@
 import ./desk { Desk, after, ring, ring_at }
-import ./helpers { Quarter, Sketch, Small, along, at, channels, cube, layout_of }
+import ./helpers { Quarter, Sketch, Small, along, at, cube, layout_of }
 import ./layout { Layout, Limits, Plan, Tap, usual_tower }
 import ./rib { Rib }
 import ./tower { Face, Offset, Spot, Tower }
@@ -21,16 +21,6 @@ test "any tower can be drawn on any screen" (tower: Tower, columns: u8, rows: u8
   var desk = Desk.new(tower, (Int(columns), Int(rows) / 4))
   desk.state.zoom = zoom % 10
   desk.press("hk")
-}
-
-test "t places a tap, and x removes the nearest one on the face" {
-  var desk = after("tllt")
-  expect desk.screen.contains("│●·◉·") and desk.screen.contains("Placed tap 2.")
-  desk.press("llx")
-  expect desk.screen.contains("│◉···+·") and desk.screen.contains("Tap 1 (port 1:1) at 5, 10")
-  desk.press("\tx")
-  expect desk.screen.contains("There's no tap on this face.")
-    and desk.state.survey.layout.taps.size == 1
 }
 
 test "patches are outlined, and dotted only if they're too large" {
@@ -267,76 +257,6 @@ test "a corner post blocks just the faces that it's entered on" {
     .contains("would hit the rib at 8 across the east face")
   expect after("{on_both}g15\t200\rt").screen.contains("Placed tap 1.")
   expect after("{on_south}g5\t200\rt").screen.contains("Placed tap 1.")
-}
-
-test "r previews a row across the face, and Enter places what can be drilled" {
-  var desk = after("v50\rlr")
-  expect desk.screen.contains("│ ○   ○   ×   ○   ○ │") and desk.state.survey.layout.taps.is_empty()
-  desk.press("\r")
-  expect desk.screen.contains("Placed 4 of 5 taps.")
-  expect desk.state.cursor == Spot { face: :south, across: 10, up: 10 }
-  desk.press("r\r")
-  expect desk.screen.contains("None of the row's holes can be drilled.")
-}
-
-test "a row's count and its other end can be changed, but not its face" {
-  expect after("r]]\r").screen.contains("Placed 7 taps.")
-  expect after("r[[[[[[lll\t\r").state.survey.layout.taps_on(:south).size == 2
-  expect after("R[[\r").state.survey.layout.taps.map(tap => Int(tap.spot.up)) == [390, 200, 10]
-  expect after("rkk\x1b").state == after("").state
-}
-
-test "[ takes one from the number shown, however often ] was pressed" {
-  var desk = after("r")
-  for (key, times, holes) in [
-    ("]", 200, 91),
-    ("[", 1, 90),
-    ("[", 19, 71),
-    ("h", 10, 41),
-    ("[", 1, 40),
-  ] {
-    desk.press(key.repeat(times))
-    expect desk.screen.contains("Row of {holes} from 5, 10")
-  }
-}
-
-test "whatever count a row starts with, [ and ] change the number shown by one, if they can" {
-  (across, up) = (each(0..5), each(0, 3))
-  room = 1 + max(across, up)
-  var desk = Desk.new(cube, (40, 8))
-  desk.state.row_count = each(2..8)
-  desk.press("r")
-  desk.state.cursor = at(:south, 1 + across, 2 + up)
-  shown = min(desk.state.row_count, room)
-  before = copy desk.state
-  if each(true, false) {
-    desk.press("[")
-    expect desk.screen.contains("Row of {if shown > 2 { shown - 1 } else { shown }} from")
-  } else {
-    desk.press("]")
-    expect desk.screen.contains("Row of {min(shown + 1, room)} from")
-    expect shown < room or desk.state == before
-  }
-}
-
-test "c connects a tap to a free channel, and N renumbers them all" {
-  var desk = after("tkkktc1\r")
-  expect desk.screen.contains("channel 1 is in use")
-  desk.press("30\r")
-  expect desk.screen.contains("Tap 130 (port 3:2) at 5, 40")
-  desk.press("s\x1b[A16\r")
-  expect desk.screen.contains("Tap 130 (port 9:2) at 5, 40")
-  desk.press("N")
-  expect desk.screen.contains("Tap 1 (port 1:1) at 5, 40")
-}
-
-test "m moves a tap, even to another face, and it keeps its channel" {
-  var desk = after("tllltm\tjJJJJJJ\r")
-  expect desk.screen.contains("too near the edge") and desk.screen.contains("×   ")
-  desk.press("k\r")
-  expect desk.screen.contains("Moved tap 2.") and desk.screen.contains("Tap 2 (port 1:2) at 20, 20")
-  expect desk.state.survey.layout.taps_on(:east).size == 1
-  expect after("tmlll\x1b").state.survey == after("t").state.survey
 }
 
 test "w selects the nearest tap's level, column and face in turn, until Escape" {
@@ -1062,32 +982,6 @@ test "new channels for any group leave every patch and flag as it was" (
     expect patch.tap.spot == was.tap.spot and patch.crowded_by?.spot == was.crowded_by?.spot
     expect patch.area == was.area and patch.max_area == was.max_area
   }
-}
-
-test "a row's taps take the lowest free channels in turn, and one u removes them all" {
-  var desk = after("r\rg28\t10\rxg72\t10\rx")
-  expect channels(desk.layout()) == [1, 3, 5]
-  desk.press("v70\rg90\t100\r")
-  before = desk.layout()
-  desk.press("r\r")
-  expect desk.screen.contains("Placed 4 of 5 taps. The rest were on a rib, an edge or another tap.")
-  expect desk.layout().taps[..4].map(tap => tap.spot) == along(:south, [10, 30, 50, 90], 100)
-  expect channels(desk.layout()) == [7, 6, 4, 2, 1, 3, 5]
-  desk.press("u")
-  expect desk.layout() == before
-}
-
-test "a row's count comes back when it's lengthened again, and is kept for the next row" {
-  var desk = after("r]]]]]")
-  expect desk.screen.contains("Row of 10 from 5, 10")
-  desk.press("h".repeat(17))
-  expect desk.screen.contains("Row of 6 from 5, 10")
-  desk.press("l".repeat(17))
-  expect desk.screen.contains("Row of 10 from 5, 10")
-  desk.press("\r")
-  expect desk.screen.contains("Placed 10 taps.")
-  desk.press("kkkr")
-  expect desk.screen.contains("Row of 10 from 5, 40")
 }
 
 test "a rib that's entered again isn't the one added last, and leaves nothing to undo" {
