@@ -1,5 +1,5 @@
 // The state of the editor, and what the technician can do to it. It does no input or output.
-part app/cursor, app/history, app/taps, app/rows
+part app/cursor, app/history, app/taps, app/rows, app/ribs
 
 import ./form { Form, Invalid }
 import ./group { Copied, Group }
@@ -151,56 +151,6 @@ fn connected_message(count: Int, first: Channel, scanners: Scanners) -> Text {
   "Connected {count.with_commas()} taps to channels {first} to {last} (ports {from} to {to})."
 }
 
-// A new rib starts at the cursor, and as thick as the last one.
-pub fn App.begin_rib(edit self, course: Course) {
-  layout = @survey.layout
-  center = if course is :floor { @cursor.up } else { @cursor.across }
-  thickness = layout.ribs.last()?.thickness else layout.tower.wall
-  @mode = :filling(form.new_rib(Rib { course, center, thickness }))
-}
-
-// Returns the nearest of the ribs that are drawn in the cursor's character or would stop a hole
-// there. A tie goes to the one that was added last.
-pub fn App.rib_at_cursor(self) -> Rib? {
-  claim match result {
-    some(found) => @survey.layout.ribs.has(found)
-      and (found.covers(@cursor) or every rib in @survey.layout.ribs { not rib.covers(@cursor) })
-    none => every rib in @survey.layout.ribs {
-      not rib.blocks(@cursor, @survey.layout.tower.clearance)
-    }
-  }
-
-  layout = @survey.layout
-  layout.ribs.reversed()
-    .filter(
-      rib => @sheet().shows_rib_at(rib, @cursor) or rib.blocks(@cursor, layout.tower.clearance)
-    )
-    .min_by(rib => rib.distances_to(@cursor))
-}
-
-pub fn App.remove_rib(edit self) {
-  spec before = old @survey.layout
-  spec spot = old @cursor
-
-  // It never removes a rib that the cursor is outside while leaving one that it's inside.
-  claim every gone in before.ribs {
-    @survey.layout.ribs.has(gone)
-      or gone.covers(spot)
-      or every rib in before.ribs { not rib.covers(spot) }
-  }
-
-  // Where a rib would stop a hole, there's one to remove.
-  claim if any rib in before.ribs { rib.blocks(spot, before.tower.clearance) } {
-    any gone in before.ribs { not @survey.layout.ribs.has(gone) }
-  }
-
-  rib = @rib_at_cursor() else return @complain("There's no rib under the cursor.")
-  @attempt((edit draft) => {
-    draft.remove_rib(rib)
-    "Removed {rib.name()}."
-  })
-}
-
 // A form that's refused stays open, to be corrected.
 pub fn App.submit(edit self) {
   :filling(filled) = copy @mode else return
@@ -236,13 +186,7 @@ fn App.carry_out(edit self, filled: Form) {
       })
     }
     :channel(tap) => @change_channel(tap, filled.channel())
-    :rib(course) => {
-      rib = filled.rib(course, tower)
-      @apply((edit draft) => {
-        draft.add_rib(rib)
-        "Added {rib.name()}."
-      })
-    }
+    :rib(course) => @add_rib(filled.rib(course, tower))
     :move_line(line) => {
       offset = filled.new_place(line)
       @apply((edit draft) => "Moved {line.move_to(offset, edit draft).with_noun("tap", "taps")}.")
