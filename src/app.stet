@@ -1,15 +1,15 @@
 // The state of the editor, and what the technician can do to it. It does no input or output.
-part app/cursor, app/history, app/taps, app/rows, app/ribs
+part app/cursor, app/history, app/taps, app/rows, app/ribs, app/groups
 
 import ./form { Form, Invalid }
-import ./group { Copied, Group }
+import ./group { Copied, Group, Line }
 import ./layout { Channel, Layout, Refusal, Scanners, Tap }
 import ./rib { Course, Rib }
 import ./row { Row }
 import ./schedule { Consent, Unfamiliar }
 import ./sheet { Sheet }
 import ./survey { Survey }
-import ./tower { Face, Spot }
+import ./tower { Face, Offset, Spot }
 
 // The columns that an 80-column terminal has for the faces.
 const usual_columns = 74
@@ -78,41 +78,6 @@ pub fn App.report_export(edit self) {
 
 pub fn App.complain(edit self, problem: Str) { @notice = :problem(problem) }
 
-// The group that `w` has selected.
-pub fn App.selected_group(self) -> Group? {
-  match @mode {
-    :selecting(chosen) => chosen
-    :filling(open) => open.group()
-    :copying_face(face) => Group.face(face)
-    else => none
-  }
-}
-
-// Goes from the nearest tap's level to its column, to its face, and round again.
-pub fn App.select_next_group(edit self) {
-  tap = @active_tap() else return @complain(no_tap_here)
-  @mode = :selecting(match @mode {
-    :selecting(:line(:level(_))) => :line(:column(tap.spot.face, tap.spot.across))
-    :selecting(:line(:column(_, _))) => :face(tap.spot.face)
-    else => :line(:level(tap.spot.up))
-  })
-}
-
-pub fn App.remove_group(edit self) {
-  chosen = @selected_group() else return
-  @attempt(
-    (edit draft) => "Removed {chosen.remove_from(edit draft).size.with_noun("tap", "taps")}."
-  )
-}
-
-pub fn App.begin_group_move(edit self) {
-  chosen = @selected_group() else return
-  match chosen {
-    :line(line) => @mode = :filling(form.move_line(line))
-    :face(_) => @complain("A face can't be moved.")
-  }
-}
-
 pub fn App.begin_group_copy(edit self) {
   chosen = @selected_group() else return
   @mode = match chosen {
@@ -133,22 +98,6 @@ fn copied_message(copied: Copied) -> Text {
   first = copied.left_out.first() else return "Copied {taps}."
   "Copied {(copied.tried - copied.left_out.size).with_commas()} of {taps}. "
     + "First left out: {first.face.name}, {first.across} across, {first.up} up."
-}
-
-pub fn App.begin_group_channels(edit self) {
-  chosen = @selected_group() else return
-  first =
-    chosen.taps_in(@survey.layout).first() else panic("a group is selected by one of its taps")
-  @mode = :filling(form.connect_group(chosen, first.channel))
-}
-
-fn connected_message(count: Int, first: Channel, scanners: Scanners) -> Text {
-  from = scanners.port_name(first)
-  if count == 1 { return "Connected 1 tap to channel {first} (port {from})." }
-
-  last: Channel = first + (count - 1)
-  to = scanners.port_name(last)
-  "Connected {count.with_commas()} taps to channels {first} to {last} (ports {from} to {to})."
 }
 
 // A form that's refused stays open, to be corrected.
@@ -187,21 +136,12 @@ fn App.carry_out(edit self, filled: Form) {
     }
     :channel(tap) => @change_channel(tap, filled.channel())
     :rib(course) => @add_rib(filled.rib(course, tower))
-    :move_line(line) => {
-      offset = filled.new_place(line)
-      @apply((edit draft) => "Moved {line.move_to(offset, edit draft).with_noun("tap", "taps")}.")
-    }
+    :move_line(line) => @move_line(line, filled.new_place(line))
     :copy_line(line) => {
       targets = filled.copies(line, tower)
       @apply((edit draft) => copied_message(Group.line(line).copy_to(targets, edit draft)))
     }
-    :connect_group(chosen) => {
-      first = filled.first_channel()
-      @apply((edit draft) => {
-        count = chosen.connect(first, edit draft)
-        connected_message(count, first, draft.scanners)
-      })
-    }
+    :connect_group(chosen) => @connect_group(chosen, filled.first_channel())
     :go_to => @cursor = Spot {
       face: @cursor.face,
       across: filled.number(:across, 1, tower.face_width(@cursor.face) - 1),

@@ -73,6 +73,13 @@ pub fn Desk.expect_only_keys(edit self, acting: Str) {
   }
 }
 
+// The keys that select each kind of group.
+pub table Reach | keys: Str {
+  level         | "w"
+  column        | "ww"
+  face          | "www"
+}
+
 // Five taps on each face, 20 up, with the cursor on tap 1.
 pub fn ring() -> Desk { after("s114\t76\t457\rf150\rf300\rg9\t20\rr\rwwwCa") }
 
