@@ -1,5 +1,5 @@
 // The state of the editor, and what the technician can do to it. It does no input or output.
-part app/cursor, app/history, app/taps, app/rows, app/ribs, app/groups
+part app/cursor, app/history, app/taps, app/rows, app/ribs, app/groups, app/copies
 
 import ./form { Form, Invalid }
 import ./group { Copied, Group, Line }
@@ -78,28 +78,6 @@ pub fn App.report_export(edit self) {
 
 pub fn App.complain(edit self, problem: Str) { @notice = :problem(problem) }
 
-pub fn App.begin_group_copy(edit self) {
-  chosen = @selected_group() else return
-  @mode = match chosen {
-    :line(line) => :filling(form.copy_line(line))
-    :face(face) => :copying_face(face)
-  }
-}
-
-// If the copy is refused, another face can still be chosen.
-pub fn App.copy_face_to(edit self, faces: [Face]) {
-  :copying_face(original) = @mode else return
-  targets = faces.map(face => Group.face(face))
-  @attempt((edit draft) => copied_message(Group.face(original).copy_to(targets, edit draft)))
-}
-
-fn copied_message(copied: Copied) -> Text {
-  taps = copied.tried.with_noun("tap", "taps")
-  first = copied.left_out.first() else return "Copied {taps}."
-  "Copied {(copied.tried - copied.left_out.size).with_commas()} of {taps}. "
-    + "First left out: {first.face.name}, {first.across} across, {first.up} up."
-}
-
 // A form that's refused stays open, to be corrected.
 pub fn App.submit(edit self) {
   :filling(filled) = copy @mode else return
@@ -137,10 +115,7 @@ fn App.carry_out(edit self, filled: Form) {
     :channel(tap) => @change_channel(tap, filled.channel())
     :rib(course) => @add_rib(filled.rib(course, tower))
     :move_line(line) => @move_line(line, filled.new_place(line))
-    :copy_line(line) => {
-      targets = filled.copies(line, tower)
-      @apply((edit draft) => copied_message(Group.line(line).copy_to(targets, edit draft)))
-    }
+    :copy_line(line) => @copy_line(line, filled.copies(line, tower))
     :connect_group(chosen) => @connect_group(chosen, filled.first_channel())
     :go_to => @cursor = Spot {
       face: @cursor.face,
