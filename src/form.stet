@@ -2,7 +2,7 @@
 import ./group { Group, Line }
 import ./layout { Channel, Limits, Plan, Scanners, Tap }
 import ./rib { Course, Rib }
-import ./tower { Length, Offset, Spot, Tower, max_length }
+import ./tower { Face, Length, Offset, Spot, Tower, max_length }
 
 pub table Entry   | label: Str                | unit: Str {
   width           | "Width (south, north)"    | "mm"
@@ -158,7 +158,7 @@ pub fn Form.erase_last(edit self) {
 }
 
 // Reads a field, and fails unless it's a whole number from `low` to `high`.
-pub fn Form.number(self, entry: Entry, low: Int, high: Int = Int.max_value()) -> Int {
+fn Form.number(self, entry: Entry, low: Int, high: Int = Int.max_value()) -> Int {
   field = @fields.first_where(field => field.entry == entry) else panic("the form has this field")
   if not field.typed.bytes.all(byte => byte.is_digit()) {
     fail Invalid { message: "{entry.label} must be a whole number, in digits only." }
@@ -201,6 +201,14 @@ pub fn Form.applied_to(self, take plan: Plan) -> Plan {
     tower: @tower(),
     limits: @limits(),
     scanners: Scanners { ports: @number(:ports, 1) },
+  }
+}
+
+pub fn Form.spot(self, face: Face, tower: Tower) -> Spot {
+  Spot {
+    face,
+    across: @number(:across, 1, tower.face_width(face) - 1),
+    up: @number(:up, 1, tower.height - 1),
   }
 }
 

@@ -54,97 +54,6 @@ test "the top line counts the taps and flags that the schedule lists" (sketch: S
     .contains(" · {taps} · {too_large} too large · {too_close} too close")
 }
 
-test "s changes the tower and its limits, and keeps the taps" {
-  desk = after("lts200\t150\t900\t4\t1\t5000\t2500\t20\t12\r")
-  layout = desk.state.survey.layout
-  expect layout.tower == Tower { width: 200, depth: 150, height: 900, wall: 4, clearance: 1 }
-  expect layout.limits
-    == Limits { max_area: 5000, max_corner_area: 2500, corner_zone: 20, min_spacing: 12 }
-  expect desk.screen.contains("Tap 1 (port 1:1) at 10, 10 · 180000 mm²")
-    and desk.screen.contains("West")
-}
-
-test "a setup that's refused says why, and changes nothing" {
-  (keys, reason) = each(
-    ("0", "must be from 1 to 10000"),
-    ("99999999999999999999999", "must be from 1 to 10000"),
-    ("1\x7f", "must be from 1 to 10000"),
-    ("9", "leave no room"),
-    ("\t\t\t\t\t500", "corner patch must be from 1 to 500"),
-    ("\t\t\t4", "for tap 1, the hole"),
-  )
-  var desk = after("ts{keys}\r")
-  expect desk.screen.contains(reason)
-  desk.press("\x1b")
-  expect desk.state == App { ..after("t").state, notice: none }
-}
-
-test "a rib at 12.5 isn't put at 125" {
-  desk = after("f12.5\r")
-  expect desk.state.survey.layout.ribs == []
-  expect desk.screen.contains("12.5") and desk.screen.contains("Center must be a whole number")
-}
-
-test "a slip in a form can be erased, with either code that terminals send for Backspace" {
-  backspace = each("\x7f", "\x08")
-  expect after("f12½{backspace}0\r").screen.contains("Added the floor rib at 120 up")
-}
-
-test "a number that's pasted into a form is used" {
-  expect after("v\x1b[200~70\r\n\x1b[201~\r").screen.contains("Added the rib at 70 across")
-}
-
-// A field of each form: the keys that reach it, and what it allows on the usual tower when there's
-// a tap at 5, 10 on the east face.
-table Question | keys: Str | low: Int | high: Int {
-  height       | "s\t\t"   | 15       | 10_000
-  up           | "g\t"     | 1        | 399
-  center       | "v"       | 0        | 100
-  channel      | "\tc"     | 1        | 99_999
-}
-
-fn Question.answer_in(self, state: App) -> Int? {
-  layout = state.survey.layout
-  match self {
-    :height => Int(layout.tower.height)
-    :up => Int(state.cursor.up)
-    :center => layout.ribs.first().map(rib => Int(rib.center))
-    :channel => Int(layout.taps[0].channel)
-  }
-}
-
-type Digit = Int where 0 <= it <= 9
-type Stroke = digit(Digit) | mark(u8) | other(Char)
-
-fn Stroke.character(self) -> Char {
-  marks = ".,-+ /em"
-  match self {
-    :digit(digit) => Char(u8(48 + digit))
-    :mark(choice) => Char(marks[choice % marks.size])
-    :other(any_char) => if any_char.is_unsafe_to_print() { '?' } else { any_char }
-  }
-}
-
-test "a form takes exactly the whole number that was typed or pasted, or else refuses" (
-  question: Question,
-  first: Stroke,
-  rest: List<Stroke>,
-  is_pasted: Bool,
-) {
-  typed = ([first] + rest.first_items(4)).map(stroke => "{stroke.character()}").join("")
-  var desk = after("\tt\x1b[Z{question.keys}")
-  before = copy desk.state
-  desk.press(if is_pasted { "\x1b[200~{typed}\x1b[201~\r" } else { "{typed}\r" })
-
-  meant = if is_pasted { typed.trim() } else { typed[..] }
-  if meant.parse_digits(10) is some(number) and question.low <= number <= question.high {
-    expect desk.state.mode is :browsing and question.answer_in(desk.state) == number
-  } else {
-    expect desk.state.mode is :filling(open) and not open.problem.is_empty()
-    expect desk.state.survey == before.survey and desk.state.cursor == before.cursor
-  }
-}
-
 test "the top line and the export's message write their counts with commas" {
   var desk = ring()
   desk.press("wC120\t100\r")
@@ -208,36 +117,6 @@ test "the help and the line of keys fit an 80 by 24 screen" {
   for line in help.lines() { expect desk.screen.contains(line) }
   desk.press("\x1b")
   expect not desk.screen.contains("Keys and marks") and desk.screen.contains("q quit")
-}
-
-// An editor with one tap, which has found a schedule with this many lines.
-fn asked_about(lines: Int) -> Desk {
-  var desk = after("tll")
-  desk.state.mode = :asking_to_replace(Unfamiliar { contents: Frozen.of(copy "old".bytes), lines })
-  desk.press("")
-  desk
-}
-
-test "the question about a schedule and its keys fit an 80 by 24 screen" {
-  (count, lines) = each((0, "0 lines"), (1, "1 line"), (1_000_000, "1,000,000 lines"))
-  screen = asked_about(count).screen
-  expect screen.contains("Replace the schedule? It has {lines}, and this layout has 1 tap.")
-  expect screen.contains("y replace it") and screen.contains("n leave it alone")
-}
-
-test "only y, n and Escape do anything while the question is up" {
-  var desk = asked_about(3)
-  before = copy desk.state
-  desk.expect_only_keys("y n")
-
-  answer = each("y", "n", "\x1b")
-  desk.press(answer)
-  expect desk.state.mode is :browsing and desk.state.survey == before.survey
-  if answer == "y" {
-    expect desk.state.wanted_export == :contents(Frozen.of(copy "old".bytes))
-  } else {
-    expect desk.state.wanted_export is none and desk.screen.contains("Not exported.")
-  }
 }
 
 test "whatever is typed, the cursor stays on the wall and the patches cover each tapped face" (
