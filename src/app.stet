@@ -1,4 +1,5 @@
-// The state of the editor, and what the technician can do to it. It does no input or output.
+// The state of the editor. Its parts have what the technician can do to it, and each edit's message
+// is beside that edit. None of this does any input or output.
 part app/cursor
 part app/history
 part app/taps
