@@ -13,257 +13,63 @@ import server/scenarios {
 import ./helpers { Sketch, at, layout_of }
 import ./layout { Plan, Scanners, Tap }
 import ./survey { Survey }
-import ./tower { Face }
 
 const arguments = "tower.json taps.csv"
 
-fn on_machine(scene: fn()) { scenarios.run(main, autostart: false, scene) }
+pub fn on_machine(scene: fn()) { scenarios.run(main, autostart: false, scene) }
 
-fn screen(editor: HostProcess) -> Text {
+pub fn screen(editor: HostProcess) -> Text {
   var pane = tui.Pane.new(80, 24, 0)
   _ = pane.push(editor.terminal_output().bytes)
   pane.frame(0).text()
 }
 
 // Types the keys, and waits for the screen to show the text.
-fn press(editor: HostProcess, keys: Str, expected: Str) {
+pub fn press(editor: HostProcess, keys: Str, expected: Str) {
   editor.type_text(keys)
   expect becomes_true(2s, () => screen(editor).contains(expected))
 }
 
-fn start() -> HostProcess {
+pub fn start() -> HostProcess {
   editor = start_command(arguments, has_terminal: true)
   press(editor, "", "South")
   editor
 }
 
 // Types the keys, and returns the exit code.
-fn finish(editor: HostProcess, keys: Str = "q") -> Int? {
+pub fn finish(editor: HostProcess, keys: Str = "q") -> Int? {
   editor.type_text(keys)
   editor.wait_for_exit(2s)
 }
 
-fn saved_plan() -> Plan? { json.try_decode<Plan>(try read_file("tower.json")) }
+pub fn saved_plan() -> Plan? { json.try_decode<Plan>(try read_file("tower.json")) }
 
-fn saved_taps() -> Int? {
+pub fn saved_taps() -> Int? {
   plan = try saved_plan()
   plan.taps.size
 }
 
-test "the work is there the next time, even if q comes right after an edit" with scenarios {
-  on_machine(() => {
-    expect finish(start(), "s120\rf200\rr\rq") == 0
-    press(start(), "", "120 × 70 × 400 mm · 5 taps")
-  })
+// Types the keys, and gives the editor time for whatever they do.
+fn type_and_wait(editor: HostProcess, keys: Str) {
+  editor.type_text(keys)
+  _ = tasks.sleep(1s)
 }
 
-test "Ctrl-C saves the work, but isn't a success" with scenarios {
-  on_machine(() => { expect finish(start(), "t\x03") == 130 and saved_taps() == 1 })
+// Returns one column of the exported schedule, counting from 0.
+fn exported_column(index: Size) -> List<Text> {
+  exported = read_file("taps.csv") else panic("it was exported")
+  exported.lines()[1..].map(line => "{line.split(',').list()[index]}")
 }
 
-test "SIGTERM saves the work" with scenarios {
-  on_machine(() => {
-    editor = start()
-    press(editor, "t", "1 tap")
-    editor.signal(:term)
-    _ = editor.wait_for_exit(2s)
-    expect saved_taps() == 1
-  })
-}
-
-test "a signal ends with the work saved or printed, however long another save keeps it waiting"
-    with scenarios {
-  (signal, held_for) = (each(unix.SignalKind.term, :hup, :int, :quit), each(1s, 4s, 1m))
-  keys = each("t", "tq")  // After q, the signal comes during the last save.
-  on_machine(() => {
-    expect finish(start()) == 0
-    editor = start()
-    (_, code) = tasks.all(
-      () => hold_up_saves(held_for),
-      () => {
-        editor.type_text(keys)
-        _ = tasks.sleep(500ms)
-        editor.signal(signal)
-        editor.wait_for_exit(20s)
-      },
-    )
-
-    is_printed = editor.terminal_output().contains(`"channel":1`)
-    expect (saved_taps(), is_printed) == if held_for < 1m { (1, false) } else { (0, true) }
-    expect code == Int(signal.exit_code())
-  })
-}
-
-// Starts to save the layout's file and then gives up, as an editor might that's been suspended.
-fn hold_up_saves(time: Duration) {
-  io.save_with("tower.json", _ => {
-    _ = tasks.sleep(time)
-    fail io.error("tower.json", :canceled)
-  }) catch _ {}
-}
-
-test "a kill loses only the last moment's work" with scenarios {
-  on_machine(() => {
-    editor = start()
-    press(editor, "r\r", "5 taps")
-    _ = tasks.sleep(1s)
-    editor.signal(:kill)
-    expect saved_taps() == 5
-  })
-}
-
-test "two editors on one file don't overwrite each other" with scenarios {
-  on_machine(() => {
-    expect finish(start()) == 0
-    (first, second) = (start(), start())
-    press(first, "r\r", "5 taps")
-    expect becomes_true(1s, () => saved_taps() == 5)
-    press(second, "t", "NOT SAVED")
-    expect finish(second) == 1 and second.terminal_output().contains(`"channel":1`)
-    expect finish(first) == 0 and saved_taps() == 5
-  })
-}
-
-test "of editors that save at the same time, one is kept and the others say so" with scenarios {
-  on_machine(() => {
-    expect finish(start()) == 0
-    editors = [start(), start(), start()]
-    keys = ["tq", "r[[[\rq", "r[[\rq"]  // These place one, two and three taps.
-    codes = simulate(only: [], () => tasks.map_index(3, i => {
-      editors[i].type_text(keys[i])
-      editors[i].wait_for_exit(1m)  // Saves take turns, and one can wait seconds for its own.
-    }))
-
-    winner = (saved_taps() else panic("there's a layout")) - 1
-    expect codes.count(code => code == 0) == 1
-    for i, editor in editors {
-      expect codes[i] == if i == winner { 0 } else { 1 }
-      expect editor.terminal_output().contains("\"channel\":{i + 1}") == (i != winner)
-    }
-  })
-}
-
-test "whatever fails, each file is the old one or the new one, and 0 means saved" with scenarios {
-  on_machine(() => {
-    expect finish(start(), "f200\rteq") == 0
-    (old_layout, old_schedule) = (read_file("tower.json"), read_file("taps.csv"))
-    keys = "kkr\req"
-    expect finish(start(), keys) == 0
-    (new_layout, new_schedule) = (read_file("tower.json"), read_file("taps.csv"))
-    expect new_layout != old_layout and new_schedule != old_schedule
-
-    // Moving up and removing the row's five taps puts both files back as they were.
-    expect finish(start(), "kkxlllllxllllxllllxlllllxeq") == 0
-    expect (read_file("tower.json"), read_file("taps.csv")) == (old_layout, old_schedule)
-
-    editor = start()
-    code = simulate(() => {
-      editor.type_text(keys)
-      editor.wait_for_exit(1h)
-    })
-
-    power_loss()
-    expect read_file("tower.json") == new_layout
-      or (read_file("tower.json") == old_layout and code != 0)
-    expect [old_schedule, new_schedule].has(read_file("taps.csv"))
-    expect finish(start()) == 0
-  })
-}
-
-test "work that's overwritten after its last save is printed at the end" with scenarios {
-  on_machine(() => {
-    editor = start()
-    press(editor, "r\r", "5 taps")
-    expect becomes_true(1s, () => saved_taps() == 5)
-    write_file("tower.json", "another's")
-    expect finish(editor) == 1 and editor.terminal_output().contains(`"channel":5`)
-    expect read_file("tower.json") == "another's"
-  })
-}
-
-// Opens a layout, gives its scanners 99 ports and quits, when someone else has overwritten its
-// file. Returns what's printed.
-fn printed_for(opened: Layout) -> Text {
-  write_file("tower.json", storage.to_json(opened))
-  editor = start()
-  write_file("tower.json", "another's")
-  expect finish(editor, "s\x1b[A99\rq") == 1
-  after_screen = editor.terminal_output().cut_text("\x1b[?1049l").1 else panic("it left the screen")
-  (from, to) = (after_screen.find('{') else 0, after_screen.find_last('}') else 0)
-  after_screen[from..to + 1]
-}
-
-// The rows that a text takes on an 80-column terminal.
-fn rows_for(text: Str) -> Int { text.lines().sum(line => max(line.size.ceil_div(80), 1)) }
-
-test "500 taps that can't be saved fit in the 2,000 lines that tmux keeps" with scenarios {
-  spots = List.filled_by(500, i => at(Face.all[i % 4], 10 + 10 * (i / 4 % 5), 10 + 15 * (i / 20)))
-  on_machine(() => { expect rows_for(printed_for(layout_of(spots))) < 2000 })
-}
-
-test "what's printed opens as the unsaved layout, and takes at most a row for each tap and rib" (
-  sketch: Sketch,
-) with scenarios {
-  unsaved = Plan { ..sketch.layout().plan(), scanners: Scanners { ports: 99 } }
-  on_machine(() => {
-    printed = printed_for(sketch.layout())
-    expect rows_for(printed) <= 4 + unsaved.taps.size + unsaved.ribs.size
-    write_file("tower.json", printed)
-    expect Storage.open("tower.json").saved?.plan() == unsaved
-  })
-}
-
-test "undo doesn't take NOT SAVED away while the file is someone else's" with scenarios {
-  on_machine(() => {
-    editor = start()
-    press(editor, "r\r", "5 taps")
-    expect becomes_true(1s, () => saved_taps() == 5)
-    write_file("tower.json", "another's")
-    press(editor, "kt", "NOT SAVED")
-    press(editor, "u", "Tap 1 ")
-    _ = tasks.sleep(1s)
-    expect screen(editor).contains("NOT SAVED")
-  })
-}
-
-test "work that's deleted after its last save is saved again at the end" with scenarios {
-  on_machine(() => {
-    editor = start()
-    press(editor, "r\r", "5 taps")
-    expect becomes_true(1s, () => saved_taps() == 5)
-    remove_file("tower.json")
-    expect finish(editor) == 0 and saved_taps() == 5
-  })
-}
-
-test "a run that only looks has nothing to lose, whoever changes the file" with scenarios {
-  on_machine(() => {
-    expect finish(start(), "tq") == 0
-    viewer = start()
-    expect finish(start(), "lltq") == 0
-    expect finish(viewer) == 0 and saved_taps() == 2
-  })
-}
-
-test "work that's already saved needs no room at the end" with scenarios {
-  on_machine(() => {
-    editor = start()
-    press(editor, "t", "1 tap")
-    expect becomes_true(1s, () => saved_taps() == 1)
-    main_host().edit_disk(disk => disk.free_bytes = 0)
-    expect finish(editor) == 0 and saved_taps() == 1
-  })
-}
-
-test "a full disk is reported, and the work is saved once there's room" with scenarios {
-  on_machine(() => {
-    editor = start()
-    main_host().edit_disk(disk => disk.free_bytes = 0)
-    press(editor, "t", "NOT SAVED")
-    main_host().edit_disk(disk => disk.free_bytes = 1 << 30)
-    press(editor, "", "1 tap ·")
-    expect saved_taps() == 1
-  })
+// Saves a 114 × 76 × 457 tower with two taps, exports it and returns the schedule.
+fn export_two_taps() -> Text {
+  expect finish(start(), "s114\t76\t457\r{"\tg20\t100\rt".repeat(2)}eq") == 0
+  exported = read_file("taps.csv") else panic("it was exported")
+  expect exported.lines()[1..] == [
+    "1,1,1,east,20,100,114,20,100,34732,600,true,true,",
+    "2,1,2,north,20,100,94,76,100,52098,600,true,true,",
+  ]
+  exported
 }
 
 test "a file that breaks a rule is refused, and left alone" with scenarios {
@@ -301,45 +107,7 @@ test "e exports the schedule, and replaces it the next time" with scenarios {
   })
 }
 
-test "a group's new channel is saved and exported, even if it's the highest" with scenarios {
-  (channel, port, line_start) = each(
-    (100, "2:36", "100,2,36,south,9,20,"),
-    // The CSV writer marks a number that a spreadsheet would round.
-    (
-      Int.max_value(),
-      "144115188075855872:63",
-      `"'9223372036854775807","'144115188075855872","63","south","9","20",`,
-    ),
-  )
-  on_machine(() => {
-    expect finish(start(), "s114\t76\t457\rf150\rf300\rg9\t20\rr\rwwwCaq") == 0
-    ring = saved_plan() else panic("it was saved")
-    expect finish(start(), "g9\t20\rwwc{channel}\req") == 0
-    expect saved_plan()
-      == Plan { ..ring, taps: [Tap { spot: at(:south, 9, 20), channel }] + ring.taps[1..] }
-    expect (read_file("taps.csv") else "").lines()[1].starts_with(line_start)
-    press(start(), "", "Tap {channel} (port {port}) at 9, 20")
-  })
-}
-
 const note = "Drilled 5 Jan, tap 2 leaks\r\n"
-
-// Saves a 114 × 76 × 457 tower with two taps, exports it and returns the schedule.
-fn export_two_taps() -> Text {
-  expect finish(start(), "s114\t76\t457\r{"\tg20\t100\rt".repeat(2)}eq") == 0
-  exported = read_file("taps.csv") else panic("it was exported")
-  expect exported.lines()[1..] == [
-    "1,1,1,east,20,100,114,20,100,34732,600,true,true,",
-    "2,1,2,north,20,100,94,76,100,52098,600,true,true,",
-  ]
-  exported
-}
-
-// Types the keys, and gives the editor time for whatever they do.
-fn type_and_wait(editor: HostProcess, keys: Str) {
-  editor.type_text(keys)
-  _ = tasks.sleep(1s)
-}
 
 test "a note in the schedule is lost only after a yes" with scenarios {
   question = "Replace the schedule? It has 3 lines, and this layout has 2 taps."
@@ -676,12 +444,6 @@ test "the terminal is put back after q, and after SIGTERM"
   Signals.after(1s, :term)
   _ = main()
   expect Terminal.mode is :normal and Signals.exit_signal == :term
-}
-
-// Returns one column of the exported schedule, counting from 0.
-fn exported_column(index: Size) -> List<Text> {
-  exported = read_file("taps.csv") else panic("it was exported")
-  exported.lines()[1..].map(line => "{line.split(',').list()[index]}")
 }
 
 test "mirrored taps can get different areas, and q leaves an earlier export as it is"
