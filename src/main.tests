@@ -14,7 +14,7 @@ import ./helpers { Sketch, at, layout_of }
 import ./layout { Plan, Scanners, Tap }
 import ./survey { Survey }
 
-const arguments = "tower.json taps.csv"
+pub const arguments = "tower.json taps.csv"
 
 pub fn on_machine(scene: fn()) { scenarios.run(main, autostart: false, scene) }
 
@@ -56,13 +56,13 @@ fn type_and_wait(editor: HostProcess, keys: Str) {
 }
 
 // Returns one column of the exported schedule, counting from 0.
-fn exported_column(index: Size) -> List<Text> {
+pub fn exported_column(index: Size) -> List<Text> {
   exported = read_file("taps.csv") else panic("it was exported")
   exported.lines()[1..].map(line => "{line.split(',').list()[index]}")
 }
 
 // Saves a 114 × 76 × 457 tower with two taps, exports it and returns the schedule.
-fn export_two_taps() -> Text {
+pub fn export_two_taps() -> Text {
   expect finish(start(), "s114\t76\t457\r{"\tg20\t100\rt".repeat(2)}eq") == 0
   exported = read_file("taps.csv") else panic("it was exported")
   expect exported.lines()[1..] == [
@@ -70,28 +70,6 @@ fn export_two_taps() -> Text {
     "2,1,2,north,20,100,94,76,100,52098,600,true,true,",
   ]
   exported
-}
-
-test "a file that breaks a rule is refused, and left alone" with scenarios {
-  (from, to, reason) = each(
-    (`"channel": 2`, `"channel": 1`, "channel 1 is in use"),
-    (`"across": 28`, `"across": 5`, "tap 1 is already there"),
-    (`"center": 200`, `"center": 10`, "would hit the floor rib"),
-    (`"center": 200`, `"center": 401`, "the floor rib at 401 up would be outside the tower"),
-    (`"clearance": 2`, `"clearance": 3`, "for tap 1, the hole would be too near the edge"),
-    (`"width": 100`, `"width": 0`, "tower.width"),
-    (`"width": 100`, `"width": 9`, "no room for a tap"),
-    ("}", "", "can't open the layout"),
-    (`"width"`, `"widht"`, "widht"),
-  )
-  on_machine(() => {
-    expect finish(start(), "f200\rr\rq") == 0
-    damaged = (read_file("tower.json") else panic("it was saved")).replace(from, to)
-    write_file("tower.json", damaged)
-    outcome = run_command(arguments)
-    expect outcome.exit_code == 1 and outcome.stderr.contains(reason)
-    expect read_file("tower.json") == damaged
-  })
 }
 
 test "e exports the schedule, and replaces it the next time" with scenarios {
@@ -358,41 +336,6 @@ test "an export replaces an empty file, or after a yes a schedule, and nothing e
   })
 }
 
-test "a layout that leaves out a setting is refused by its name, and no file changes"
-    with scenarios {
-  (name, value) = each(
-    ("width", 114),
-    ("depth", 76),
-    ("height", 457),
-    ("wall", 3),
-    ("clearance", 2),
-    ("max_area", 1200),
-    ("max_corner_area", 600),
-    ("corner_zone", 10),
-    ("min_spacing", 8),
-    ("ports", 64),
-  )
-  on_machine(() => {
-    exported = export_two_taps()
-    (saved, line) =
-      (read_file("tower.json") else panic("it was saved"), "\n    \"{name}\": {value}")
-    damaged = saved.replace("{line},", "").replace(",{line}", "").replace(line, "")
-    write_file("tower.json", damaged)
-    editor = start_command(arguments, has_terminal: true)
-    expect finish(editor) == 1
-    expect (editor.terminal_output() + editor.stderr()).contains(".{name}: is needed")
-    expect read_file("tower.json") == damaged and read_file("taps.csv") == exported
-  })
-}
-
-test "a layout that can't be read isn't taken for a new one" with scenarios {
-  on_machine(() => {
-    write_file("tower.json/notes.txt", "a folder")
-    outcome = run_command(arguments)
-    expect outcome.exit_code == 1 and outcome.stderr.contains("can't open the layout")
-  })
-}
-
 test "an export to a folder or a device says which it is" with scenarios {
   (name, reason) = each(("results", "it's a folder"), ("/dev/null", "or a device"))
   on_machine(() => {
@@ -455,28 +398,5 @@ test "mirrored taps can get different areas, and q leaves an earlier export as i
     expect exported_column(12) == ["true", "false", "false", "false", "false"]
     exported = read_file("taps.csv")
     expect finish(editor, "xq") == 0 and saved_taps() == 4 and read_file("taps.csv") == exported
-  })
-}
-
-test "a hand-edited file's taps are put in order and its repeated rib counts once" with scenarios {
-  by_hand = """
-    \{"tower": \{"width": 100, "depth": 70, "height": 400, "wall": 3, "clearance": 2},
-     "limits": \{"max_area": 1200, "max_corner_area": 600, "corner_zone": 10, "min_spacing": 8},
-     "scanners": \{"ports": 64},
-     "ribs": [\{"course": "floor", "center": 200, "thickness": 3},
-              \{"course": "floor", "center": 200, "thickness": 3}],
-     "taps": [\{"spot": \{"face": "east", "across": 20, "up": 100}, "channel": 7},
-              \{"spot": \{"face": "south", "across": 50, "up": 100}, "channel": 3},
-              \{"spot": \{"face": "south", "across": 50, "up": 300}, "channel": 9}]}
-    """
-  on_machine(() => {
-    write_file("tower.json", by_hand)
-    expect finish(start(), "eq") == 0 and read_file("tower.json") == by_hand
-    expect exported_column(0) == ["9", "3", "7"]
-    expect exported_column(9) == ["20000", "20000", "28000"]
-
-    editor = start()
-    press(editor, "g50\t200\rX", "Removed the floor rib at 200 up.")
-    press(editor, "X", "There's no rib under the cursor.")
   })
 }
