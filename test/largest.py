@@ -1,23 +1,14 @@
 #!/usr/bin/env python3
-"""Opens the largest tower with 1,000 taps in the built program, edits it and checks the export.
-
-Then it does the same with the largest copy, and gives a face of that its channels. Last,
-it checks that 1,000 taps are quick, in one long level and however else they're arranged.
-"""
+"""Edits the largest tower, with 1,000 taps or more, and checks the exports and the speed."""
 import collections
 import contextlib
 import csv
-import fcntl
 import json
 import math
 import os
-import pty
 import random
-import select
-import struct
-import subprocess
-import termios
-import time
+
+from editor import Editor, check
 
 SIDE = 10_000
 FACES = ["south", "east", "north", "west"]
@@ -62,85 +53,13 @@ def write_layout(spots, corner_zone=1000, min_spacing=50):
         json.dump(layout, file)
 
 
-def press(terminal, keys, expected, limit=60):
-    started, output = time.monotonic(), b""
-    os.write(terminal, keys)
-    while expected not in output:
-        assert select.select([terminal], [], [], limit)[0], f"it didn't show {expected} in {limit} s"
-        output += os.read(terminal, 1 << 16)
-    print(f"{expected.decode()}: {time.monotonic() - started:.2f} s")
-
-
 @contextlib.contextmanager
-def editor_terminal():
-    terminal, its_end = pty.openpty()
-    fcntl.ioctl(terminal, termios.TIOCSWINSZ, struct.pack("HHHH", 60, 200, 0, 0))
-    command = [os.environ["PROGRAM"], "tower.json", "taps.csv"]
-    environment = {**os.environ, "TERM": "xterm-256color"}
-    editor = subprocess.Popen(command, stdin=its_end, stdout=its_end, env=environment)
-    try:
-        yield terminal
-        os.write(terminal, b"q")
-        assert editor.wait(60) == 0
-    finally:
-        editor.kill()
-
-
-def place_a_tap():
-    with editor_terminal() as terminal:
-        press(terminal, b"", b"1,000 taps")
-        press(terminal, b"t", b"Placed")
-        press(terminal, b"e", b"Exported")
-        with open("taps.csv", "a") as file:
-            file.write("Drilled 5 Jan, tap 2 leaks\n")
-        press(terminal, b"e", b"1,002")
-        press(terminal, b"y", b"Exported")
-
-
-def copy_a_level():
-    with editor_terminal() as terminal:
-        press(terminal, b"", b"20 taps")
-        press(terminal, b"wC9920\t100", b"Copies")
-        press(terminal, b"\r", b"Copied")
-        press(terminal, b"wm", b"Above")
-        press(terminal, b"25\r", b"Moved")
-        press(terminal, b"w", b"next")
-        press(terminal, b"x", b"Removed")
-        press(terminal, b"ue", b"Exported")
-
-
-def connect_a_face():
-    with editor_terminal() as terminal:
-        press(terminal, b"", b"2,020 taps")
-        press(terminal, b"wwwc", b"First")
-        press(terminal, b"2049\r", b"Connected")
-        press(terminal, b"e", b"Exported")
-
-
-def make_a_long_level():
-    with editor_terminal() as terminal:
-        press(terminal, b"", b"South")
-        press(terminal, b"s10000\t10000\t10000\rg10\t20\rtwwC9001\t999", b"Copies")
-        press(terminal, b"\r", b"1,000 taps", A_FEW_SECONDS)
-
-
-def edit_quickly():
-    with editor_terminal() as terminal:
-        press(terminal, b"", b"1,000 taps", A_FEW_SECONDS)
-        press(terminal, b"x", b"999 taps", A_FEW_SECONDS)
-        press(terminal, b"u", b"1,000 taps", A_FEW_SECONDS)
-        press(terminal, b"e", b"Exported", A_FEW_SECONDS)
-
-
-def widen_the_corner_zone():
-    with editor_terminal() as terminal:
-        press(terminal, b"", b"1,000 taps", A_FEW_SECONDS)
-        press(terminal, b"s" + b"\t" * 7 + b"10000\r", b"Changed", A_FEW_SECONDS)
-
-
-def check_long_level():
-    assert [int(line["area_mm2"]) for line in read_export()] == [150_000] + [90_000] * 998 + [10_030_000]
-    os.remove("taps.csv")
+def editing(expected, limit=None):
+    """Opens a large window, waits until it shows `expected`, and quits at the end."""
+    with Editor(rows=60, columns=200) as editor:
+        editor.press(b"", expected, limit)
+        yield editor
+        editor.quit()
 
 
 def read_export():
@@ -148,10 +67,21 @@ def read_export():
         return list(csv.DictReader(file))
 
 
-def check_channels(before):
+def expect_covered(lines, count):
+    """There's a line and a port for each tap, and each face's areas add up."""
+    assert len(lines) == len({(line["scanner"], line["port"]) for line in lines}) == count
+
+    areas = collections.Counter()
+    for line in lines:
+        areas[line["face"]] += int(line["area_mm2"])
+    assert areas == {face: SIDE * SIDE for face in FACES}, areas
+
+
+def expect_south_connected(before, after, first):
+    """The south face's channels run from `first`, and nothing else has changed."""
     south = [line for line in before if line["face"] == "south"]
-    renamed = {line["channel"]: str(2049 + i) for i, line in enumerate(south)}
-    for was, line in zip(before, read_export(), strict=True):
+    renamed = {line["channel"]: str(first + i) for i, line in enumerate(south)}
+    for was, line in zip(before, after, strict=True):
         channel = renamed.get(was["channel"], was["channel"])
         scanner, port = divmod(int(channel) - 1, 64)
         assert line == {
@@ -163,43 +93,62 @@ def check_channels(before):
         }
 
 
-def check_export(count):
-    lines = read_export()
-    assert len(lines) == len({(line["scanner"], line["port"]) for line in lines}) == count
-
-    areas = collections.Counter()
-    for line in lines:
-        areas[line["face"]] += int(line["area_mm2"])
-    assert areas == {face: SIDE * SIDE for face in FACES}, areas
-
-
-write_layout(scattered_spots())
-place_a_tap()
-check_export(len(FACES) * TAPS_PER_FACE + 1)
-
-os.remove("taps.csv")
-write_layout([{"face": face, "across": 10 + 2495 * i, "up": 20} for face in FACES for i in range(5)])
-copy_a_level()
-check_export(2020)
-
-copied = read_export()
-connect_a_face()
-check_export(2020)
-check_channels(copied)
-
-os.remove("tower.json")
-os.remove("taps.csv")
-make_a_long_level()
-edit_quickly()
-check_long_level()
-widen_the_corner_zone()
-edit_quickly()
-check_long_level()
-
-# The widest zone and spacing take the most work.
-for name, place in arrangements():
-    print(name)
-    write_layout([{"face": "south", "across": x, "up": y} for x, y in map(place, range(1000))], SIDE, SIDE)
-    edit_quickly()
-    assert sum(int(line["area_mm2"]) for line in read_export()) == SIDE * SIDE
+def areas_after_quick_edits():
+    """Opens 1,000 taps, removes one, undoes that and exports. Leaves no schedule behind."""
+    with editing(b"1,000 taps", A_FEW_SECONDS) as editor:
+        editor.press(b"x", b"999 taps", A_FEW_SECONDS)
+        editor.press(b"u", b"1,000 taps", A_FEW_SECONDS)
+        editor.press(b"e", b"Exported", A_FEW_SECONDS)
+    areas = [int(line["area_mm2"]) for line in read_export()]
     os.remove("taps.csv")
+    return areas
+
+
+with check("a tap is added to 1,000 scattered ones, and exported over a note"):
+    write_layout(scattered_spots())
+    with editing(b"1,000 taps") as editor:
+        editor.press(b"t", b"Placed")
+        editor.press(b"e", b"Exported")
+        with open("taps.csv", "a") as file:
+            file.write("Drilled 5 Jan, tap 2 leaks\n")
+        editor.press(b"e", b"1,002")
+        editor.press(b"y", b"Exported")
+    expect_covered(read_export(), len(FACES) * TAPS_PER_FACE + 1)
+
+with check("the largest copy is made, and the next run gives a face of it new channels"):
+    write_layout([{"face": face, "across": 10 + 2495 * i, "up": 20} for face in FACES for i in range(5)])
+    with editing(b"20 taps") as editor:
+        editor.press(b"wC9920\t100", b"Copies")
+        editor.press(b"\r", b"Copied")
+        editor.press(b"wm", b"Above")
+        editor.press(b"25\r", b"Moved")
+        editor.press(b"w", b"next")
+        editor.press(b"x", b"Removed")
+        editor.press(b"ue", b"Exported")
+    copied = read_export()
+    expect_covered(copied, 2020)
+
+    with editing(b"2,020 taps") as editor:
+        editor.press(b"wwwc", b"First")
+        editor.press(b"2049\r", b"Connected")
+        editor.press(b"e", b"Exported")
+    connected = read_export()
+    expect_covered(connected, 2020)
+    expect_south_connected(copied, connected, 2049)
+
+with check("1,000 taps in one long level are quick, with the usual corner zone and the widest"):
+    level_areas = [150_000] + [90_000] * 998 + [10_030_000]
+    with editing(b"South") as editor:
+        editor.press(b"s10000\t10000\t10000\rg10\t20\rtwwC9001\t999", b"Copies")
+        editor.press(b"\r", b"1,000 taps", A_FEW_SECONDS)
+    assert areas_after_quick_edits() == level_areas
+
+    with editing(b"1,000 taps", A_FEW_SECONDS) as editor:
+        editor.press(b"s" + b"\t" * 7 + b"10000\r", b"Changed", A_FEW_SECONDS)
+    assert areas_after_quick_edits() == level_areas
+
+for name, place in arrangements():
+    with check(f"1,000 taps in {name} are quick"):
+        spots = [{"face": "south", "across": x, "up": y} for x, y in map(place, range(1000))]
+        write_layout(spots, corner_zone=SIDE, min_spacing=SIDE)  # These take the most work.
+        assert sum(areas_after_quick_edits()) == SIDE * SIDE
