@@ -389,7 +389,6 @@ pub fn Layout.change(edit self, channel: Channel, changed: Tap) {
       })
 
   claim if fails { self == old self }
-  claim if succeeds { @taps.has(changed) }
   claim if succeeds {
     every tap: Tap {
       @taps.has(tap) == (tap == changed or ((old @taps).has(tap) and tap.channel != channel))

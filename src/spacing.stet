@@ -37,7 +37,7 @@ pub fn squared_gap(tower: Tower, a: Spot, b: Spot) -> Int {
 
 spec fn square(n: Int) -> Int { n * n }
 
-pub fn is_too_close(layout: Layout, a: Spot, b: Spot) -> Bool {
+fn is_too_close(layout: Layout, a: Spot, b: Spot) -> Bool {
   squared_gap(layout.tower, a, b) < layout.limits.min_spacing * layout.limits.min_spacing
 }
 
@@ -56,14 +56,6 @@ pub spec fn is_nearest_too_close(layout: Layout, tap: Tap, named: Tap?) -> Bool 
 
 // Returns the nearest of the other taps that are too close to this one, if there are any.
 pub fn crowding(layout: Layout, tap: Tap) -> Tap? {
-  claim (result is none) == every other in layout.taps {
-    other == tap or not is_too_close(layout, tap.spot, other.spot)
-  }
-
-  claim if result is some(other) {
-    layout.taps.has(other) and other != tap and is_too_close(layout, tap.spot, other.spot)
-  }
-
   claim is_nearest_too_close(layout, tap, result)
 
   layout.taps

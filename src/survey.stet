@@ -43,7 +43,8 @@ pub proof fn areas_ignore_channels(a: Layout, b: Layout, at: Size, from: Int, to
   }
 }
 
-// Whether all that a patch says about its tap is true of this layout.
+// Whether all that a patch says about its tap is true of this layout. It's near a corner if it has
+// a cell in the strip along either edge of its face.
 pub spec fn Patch.is_true_of(self, layout: Layout) -> Bool {
   width = layout.tower.face_width(@tap.spot.face)
   strip = min(layout.limits.corner_zone, width)
@@ -77,28 +78,16 @@ pub spec fn area_on(patches: [Patch], face: Face) -> Int {
 // Returns a patch for each of a face's taps. Only that face's taps share its cells, so no patch
 // wraps around a corner.
 fn patches_of(layout: Layout, face: Face) -> List<Patch> {
-  spec taps_here = layout.taps.filter(tap => tap.spot.face == face)
-  spec wide = layout.tower.face_width(face)
-  spec high = layout.tower.height
-  spec strip = min(layout.limits.corner_zone, wide)
-  claim result.size == taps_here.size
-  claim every i, patch in result {
-    patch.tap == taps_here[i] and patch.area == cells.owned(taps_here, i, 0, wide, high)
-  }
-
+  spec taps_here = on_face(layout.taps, face)
   claim describe(result, taps_here, layout)
 
   // The patches on a tapped face add up exactly to its area.
-  claim if not taps_here.is_empty() { result.sum(patch => patch.area) == wide * high }
-
-  // A patch is near a corner if it has a cell in the strip along either edge of its face.
-  claim every i, patch in result {
-    patch.is_near_corner
-      == (cells.owned(taps_here, i, 0, strip, high) > 0
-        or cells.owned(taps_here, i, wide - strip, wide, high) > 0)
+  claim if not taps_here.is_empty() {
+    result.sum(patch => patch.area) == layout.tower.face_width(face) * layout.tower.height
   }
 
-  // No patch gets by that's over the usual limit, or that's near a corner and over that limit.
+  // `describe` gives a patch's fields, and these two say what its flags make of them. No patch
+  // gets by that's over the usual limit, or that's near a corner and over that limit.
   claim every patch in result {
     patch.is_too_large()
       == (patch.area > layout.limits.max_area
