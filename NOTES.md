@@ -32,7 +32,7 @@ None.
 - Lengths are whole millimeters, up to 10 m. The highest channel is 9,223,372,036,854,775,807.
 - A hole's center must be at least the wall's thickness plus the clearance from each edge of its
   face, including the base.
-- Only the four vertical edges are corners. The corner limit can't be set above the usual one.
+- The corner limit can't be set above the usual one.
 - Cells over a rib belong to a patch like any others.
 - A flag doesn't stop a tap from being placed or exported. The export says how many are flagged.
 - A setup that an existing tap or rib wouldn't fit is refused.

@@ -60,6 +60,47 @@ pub fn export_two_taps() -> Text {
   exported
 }
 
+test "the README's example runs as shown" with scenarios {
+  shown = """
+    100 × 70 × 60 mm · 11 taps · 1 too large · 2 too close · 5 mm/column
+                  South            East             North            West
+       60 ┌━━───────────────━━┬━━─────────━━┬━━───────────────━━┬━━─────────━━┐
+       50 │● ▕  ●▕║ ● ▕ ● ▕  !│!············│                   │             │
+          │  ▕   ▕║   ▕   ▕   │·············│                   │             │
+          │  ▕   ▕║   ▕   ▕   │·············│                   │             │
+          │  ▕   ▕║   ▕   ▕   │·············│                   │             │
+          │● ▕  ●▕║ ● ▕ ● ▕  ●│·············│                   │             │
+        0 └━━───────────────━━┴━━─────────━━┴━━───────────────━━┴━━─────────━━┘
+    East, 5 across, 45 up
+    Tap 11 (port 1:11) at 5, 45 · 4200 mm², over the corner limit of 600
+    Tap 10 on the south face is 2.8 mm from it inside, and the minimum is 8.
+    Placed tap 11.
+    """
+  exported = """
+    channel,scanner,port,face,from_left_mm,from_base_mm,x_mm,y_mm,z_mm,area_mm2,max_area_mm2,near_corner,too_large,too_close_to
+    6,1,6,south,5,45,5,0,45,561,600,true,false,
+    7,1,7,south,28,45,28,0,45,726,1200,false,false,
+    8,1,8,south,50,45,50,0,45,726,1200,false,false,
+    9,1,9,south,72,45,72,0,45,759,1200,false,false,
+    10,1,10,south,95,45,95,0,45,528,600,true,false,
+    1,1,1,south,5,10,5,0,10,459,600,true,false,
+    2,1,2,south,28,10,28,0,10,594,1200,false,false,
+    3,1,3,south,50,10,50,0,10,594,1200,false,false,
+    4,1,4,south,72,10,72,0,10,621,1200,false,false,
+    5,1,5,south,95,10,95,0,10,432,600,true,false,
+    """
+  on_machine(() => {
+    editor = start()
+    press(editor, "s\t\t60\rv40\rr\r", "5 taps · 5 too large")
+    press(editor, "g5\t45\rr\r", "10 taps · 0 too large")
+    press(editor, "\tt", "Placed tap 11.")
+    lines = screen(editor).lines().map(line => "{line.trim_end()}")
+    expect lines.filter(line => not line.is_empty()).join("\n") == shown
+    expect finish(editor, "xeq") == 0
+      and read_file("taps.csv") == "{exported}\n".replace("\n", "\r\n")
+  })
+}
+
 test "it says so if there's no terminal" with scenarios {
   on_machine(() => {
     outcome = run_command(arguments)
