@@ -240,7 +240,7 @@ A module's tests are beside it, in a .tests file. NOTES.md has the finer rules.
 | Files | What they have |
 |-|-|
 | src/tower, rib, layout, row, group | The model, and the edits that are allowed |
-| src/cells, spacing, survey, proofs/ | Patches and flags, and lemmas for their claims |
+| src/cells, spacing, survey | Patches and flags, with lemmas for their claims in src/proofs/ |
 | src/storage, schedule, plain_file | The layout's file and the schedule's |
 | src/app, form | The editor's state, and its forms |
 | src/app/ | The editor's actions and messages: cursor, history, taps, rows, ribs, groups, copies, forms and export. model.tests has a plain model of it all |
